@@ -1,0 +1,82 @@
+// Who holds office. The election looks only at who can hear whom, and never at a log, since the
+// only site that can reach a majority may well be the one whose log is stale.
+//
+// In every function here, `heard` has a slot for each site. It holds that site's latest advert, or
+// none if the site has gone silent. A site always hears its own last advert.
+import ./quorum { SiteId, is_majority }
+
+// Only nominations elect a site. If following counted too, a site that had just left office could
+// be put back by the late echo of its old followers, and two sites could do that in turn forever.
+pub type Stance =
+  | undecided
+  | nominates(SiteId)
+  | follows(SiteId)  // A site that follows itself holds office.
+
+// What a site tells its neighbors about the election.
+pub data Advert { reaches_majority: Bool = false, stance: Stance = :undecided }
+
+pub fn Advert.follows(self, site: Int) -> Bool { @stance is :follows(leader) and leader == site }
+
+pub fn Advert.nominates(self, site: Int) -> Bool { @stance is :nominates(pick) and pick == site }
+
+pub fn Advert.backs(self, site: Int) -> Bool { @follows(site) or @nominates(site) }
+
+// Works out what the site `me` advertises next.
+pub fn next_advert(me: SiteId, heard: [Advert?]) -> Advert {
+  require me < heard.size
+
+  claim result.reaches_majority == (2 * heard.count(advert => advert is not none) > heard.size)
+
+  // A site that can't hear a majority neither takes office nor keeps it.
+  claim if result.follows(me) { result.reaches_majority }
+
+  // Only a site that says it can reach a majority is nominated.
+  claim if result.stance is :nominates(pick) {
+    pick < heard.size and heard[pick] is some(advert) and advert.reaches_majority
+  }
+
+  // Whatever the others say, a site stays with its leader while it hears that leader in office.
+  claim if heard[me] is some(own) and own.stance is :follows(leader) and leader != me {
+    if heard.get(leader) is some(some(advert)) and advert.follows(leader) { result.follows(leader) }
+  }
+
+  // Whatever the others say, a leader stays in office while it hears a majority follow it.
+  claim if heard[me] is some(own) and own.follows(me) {
+    if 2 * heard.count(slot => slot is some(advert) and advert.follows(me)) > heard.size {
+      result.follows(me)
+    }
+  }
+
+  Advert { reaches_majority: majority_says(heard, _ => true), stance: next_stance(me, heard) }
+}
+
+fn next_stance(me: SiteId, heard: [Advert?]) -> Stance {
+  if heard[me] is some(own) and own.stance is :follows(leader) {
+    is_staying = if leader == me {
+      majority_says(heard, advert => advert.backs(me))
+    } else {
+      holds_office(leader, heard)
+    }
+
+    if is_staying { return :follows(leader) }
+  }
+
+  for site in 0..heard.size {
+    if site != me and holds_office(site, heard) { return :follows(site) }
+  }
+
+  if majority_says(heard, advert => advert.nominates(me)) { return :follows(me) }
+
+  // Every majority includes a site that hears the first-listed site with a majority. So once the
+  // links settle, that site is the only one that can collect enough nominations.
+  pick = heard.find_where(slot => slot is some(advert) and advert.reaches_majority)
+  if pick is some(site) { :nominates(site) } else { :undecided }
+}
+
+fn holds_office(site: SiteId, heard: [Advert?]) -> Bool {
+  heard.get(site) is some(some(advert)) and advert.follows(site)
+}
+
+fn majority_says(heard: [Advert?], says: fn(Advert) -> Bool) -> Bool {
+  is_majority(heard.count(slot => slot is some(advert) and says(advert)), heard.size)
+}
