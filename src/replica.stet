@@ -1,0 +1,148 @@
+// One site's copy of the log, and the rules that keep committed loads safe. This is Paxos over a
+// whole log. It's safe whoever stands and whenever, so nothing here depends on the election.
+//
+// A winner stands with a new ballot, collects promises from a majority, fetches the best log among
+// them, and only then leads. A load is committed once a majority has voted for it.
+//
+// Holding a log isn't voting for it. A site takes any newer log, but votes only if it has promised
+// no higher ballot. So a site that's left with a promise to a failed candidate still keeps up with
+// the leader, and has no need to force an election.
+import ./loads { Load }
+import ./quorum { SiteId, is_majority }
+
+// Only `site` may lead under a ballot. Round 0 stands for no ballot.
+pub data Ballot { round: Size = 0, site: SiteId = 0 }
+
+Ballot is Ordered
+
+// How good a log is: the ballot of the leader that it came from, and then its length.
+pub data Version { ballot: Ballot, size: Size }
+
+Version is Ordered
+
+// What a site tells others about its replica. This serves as both its promise and its vote.
+pub data Status { promised: Ballot, version: Version, committed: Size }
+
+// The end of a log, from position `start` on.
+pub data Piece { ballot: Ballot, start: Size, loads: List<Load>, committed: Size }
+  where committed <= start + loads.size
+
+pub type Replica {
+  pub readonly me: SiteId,
+  pub readonly promised: Ballot = Ballot {},
+  pub readonly log_ballot: Ballot = Ballot {},
+  pub readonly log: List<Load> = [],
+  pub readonly committed: Size = 0,  // How many of the log's first loads are known to be committed.
+}
+  claim @committed <= @log.size and @log_ballot <= @promised
+
+  // A site never takes back a load that it knows to be committed.
+  claim every method {
+    old @committed <= @committed and every at in 0..old @committed { @log[at] == (old @log)[at] }
+  }
+
+pub fn Replica.new(me: SiteId) -> Replica { Replica { me } }
+
+pub fn Replica.version(self) -> Version { Version { ballot: @log_ballot, size: @log.size } }
+
+pub fn Replica.status(self) -> Status {
+  Status { promised: @promised, version: @version(), committed: @committed }
+}
+
+pub fn Replica.committed_loads(self) -> [Load] { @log[..@committed] }
+
+fn Replica.has_own_ballot(self) -> Bool { @promised.round > 0 and @promised.site == @me }
+
+pub fn Replica.is_candidate(self) -> Bool { @has_own_ballot() and @log_ballot != @promised }
+
+pub fn Replica.is_leading(self) -> Bool { @has_own_ballot() and @log_ballot == @promised }
+
+// Promises not to vote under any lower ballot.
+pub fn Replica.promise(edit self, ballot: Ballot) {
+  if ballot > @promised { @promised = ballot }
+}
+
+// Becomes a candidate, under a ballot that's higher than any that it knows of. Here and below,
+// `reports` has a slot for each site, including this one, with a status that the site has sent.
+pub fn Replica.stand(edit self, reports: [Status?]) {
+  var round = @promised.round
+  for report in reports {
+    if report is some(status) { round = max(round, status.promised.round) }
+  }
+
+  @promise(Ballot { round: round + 1, site: @me })
+}
+
+// The site that a candidate has to fetch from: the one with the best log among those that have
+// promised its ballot. This is none if the candidate's own log is as good.
+pub fn Replica.best_source(self, reports: [Status?]) -> SiteId? {
+  var best = @version(), source: SiteId? = none
+  for site, report in reports {
+    if report is some(status) and status.promised == @promised and status.version > best {
+      best = status.version
+      source = site
+    }
+  }
+
+  source
+}
+
+// Starts to lead, if a majority has promised this candidate's ballot and has no better log. Some
+// site in any majority has voted for each committed load, so this log then has them all.
+pub fn Replica.try_to_lead(edit self, reports: [Status?]) -> Bool {
+  promises = reports.count(report => clears_to_lead(report, @promised, @version()))
+  if not @is_candidate() or not is_majority(promises, reports.size) { return false }
+
+  @log_ballot = @promised
+  true
+}
+
+fn clears_to_lead(report: Status?, ballot: Ballot, held: Version) -> Bool {
+  report is some(status) and status.promised == ballot and status.version <= held
+}
+
+pub fn Replica.append(edit self, take load: Load) {
+  require @is_leading()
+
+  @log.push(load)
+}
+
+// Commits each load that a majority has voted for.
+pub fn Replica.count_votes(edit self, reports: [Status?]) {
+  while @committed < @log.size {
+    votes = reports.count(report => votes_for(report, @log_ballot, @committed))
+    if not is_majority(votes, reports.size) { return }
+    @committed += 1
+  }
+}
+
+fn votes_for(report: Status?, ballot: Ballot, position: Int) -> Bool {
+  report is some(status)
+    and status.promised == ballot
+    and status.version.ballot == ballot
+    and position < status.version.size
+}
+
+// What a site with this status lacks of this log, or none if this log has nothing to offer it.
+pub fn Replica.piece_for(self, peer: Status) -> Piece? {
+  if peer.version > @version() { return none }
+  if peer.version == @version() and peer.committed >= @committed { return none }
+
+  // Under an older ballot, only the committed part of the peer's log is sure to match this one.
+  start = if peer.version.ballot == @log_ballot { peer.version.size } else { peer.committed }
+  Piece { ballot: @log_ballot, start, loads: @log[start..], committed: @committed }
+}
+
+// Takes in a piece of another site's log, unless it's from an older ballot or would leave a gap.
+// Pieces may come late, twice or out of order.
+pub fn Replica.adopt(edit self, piece: Piece) {
+  matching = if piece.ballot == @log_ballot { @log.size } else { @committed }
+  if piece.ballot < @log_ballot or piece.start > matching { return }
+
+  @promise(piece.ballot)
+  @log_ballot = piece.ballot
+  @log.truncate(matching)
+  already_held = matching - piece.start
+  if already_held < piece.loads.size { @log.extend(piece.loads[already_held..]) }
+  @committed = max(@committed, piece.committed)
+}
