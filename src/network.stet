@@ -1,0 +1,85 @@
+// The simulated radios. A link works both ways or not at all, and nothing is relayed.
+import random
+import ./quorum { SiteId, is_majority }
+import ./site { Packet }
+
+// A packet takes from 1 to this many ticks, so packets can overtake each other.
+pub const max_delay = 3
+
+// Delays alone never make a linked neighbor seem silent.
+expect max_delay < site.patience
+
+pub type Link = (SiteId, SiteId)
+
+pub type LinkChange =
+  | cut(List<Link>)
+  | join(List<Link>)
+  | only(List<Link>)  // These links work, and all the others fail.
+  | heal
+
+pub type Network {
+  site_count: Size,
+  is_up: List<List<Bool>>,
+  in_flight: Deque<List<Packet>>,  // The packets that arrive at each of the next ticks.
+  rng: random.Rng,
+}
+
+// Every link starts out working. The seed chooses the delays.
+pub fn Network.new(site_count: Size, seed: Int) -> Network {
+  Network {
+    site_count,
+    is_up: all_links(site_count, true),
+    in_flight: Deque.of(List.filled(max_delay, List<Packet>())),
+    rng: random.new(seed),
+  }
+}
+
+fn all_links(site_count: Size, is_up: Bool) -> List<List<Bool>> {
+  List.filled(site_count, List.filled(site_count, is_up))
+}
+
+pub fn Network.change(edit self, change: LinkChange) {
+  match change {
+    :cut(links) => @set(links, false)
+    :join(links) => @set(links, true)
+    :only(links) => {
+      @is_up = all_links(@site_count, false)
+      @set(links, true)
+    }
+    :heal => @is_up = all_links(@site_count, true)
+  }
+}
+
+fn Network.set(edit self, links: [Link], is_up: Bool) {
+  for (a, b) in links {
+    @is_up[a][b] = is_up
+    @is_up[b][a] = is_up
+  }
+}
+
+// A site always reaches itself.
+pub fn Network.reaches(self, from: SiteId, to: SiteId) -> Bool { from == to or @is_up[from][to] }
+
+pub fn Network.reaches_majority(self, from: SiteId) -> Bool {
+  var reached = 0
+  for to in 0..@site_count {
+    if @reaches(from, to) { reached += 1 }
+  }
+
+  is_majority(reached, @site_count)
+}
+
+// A packet is lost if its link is down when it's sent, or when it would arrive.
+pub fn Network.send(edit self, take packet: Packet) {
+  if not @reaches(packet.from, packet.to) { return }
+  wait = @rng.below(max_delay)
+  @in_flight[wait].push(packet)
+}
+
+// Moves on by one tick, and returns the packets that arrive.
+pub fn Network.advance(edit self) -> List<Packet> {
+  var arriving = @in_flight.pop_front() else panic("there's a slot for each delay")
+  @in_flight.push_back([])
+  arriving.retain(packet => @reaches(packet.from, packet.to))
+  arriving
+}
