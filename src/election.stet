@@ -32,7 +32,11 @@ pub fn next_advert(me: SiteId, heard: [Advert?]) -> Advert {
 
   // Only a site that says it can reach a majority is nominated.
   claim if result.stance is :nominates(pick) {
-    pick < heard.size and heard[pick] is some(advert) and advert.reaches_majority
+    if pick == me {
+      result.reaches_majority
+    } else {
+      pick < heard.size and heard[pick] is some(advert) and advert.reaches_majority
+    }
   }
 
   // Whatever the others say, a site stays with its leader while it hears that leader in office.
@@ -47,7 +51,7 @@ pub fn next_advert(me: SiteId, heard: [Advert?]) -> Advert {
     }
   }
 
-  Advert { reaches_majority: majority_says(heard, _ => true), stance: next_stance(me, heard) }
+  Advert { reaches_majority: hears_majority(heard), stance: next_stance(me, heard) }
 }
 
 fn next_stance(me: SiteId, heard: [Advert?]) -> Stance {
@@ -69,9 +73,21 @@ fn next_stance(me: SiteId, heard: [Advert?]) -> Stance {
 
   // Every majority includes a site that hears the first-listed site with a majority. So once the
   // links settle, that site is the only one that can collect enough nominations.
-  pick = heard.find_where(slot => slot is some(advert) and advert.reaches_majority)
-  if pick is some(site) { :nominates(site) } else { :undecided }
+  for site in 0..heard.size {
+    if is_eligible(site, me, heard) { return :nominates(site) }
+  }
+
+  :undecided
 }
+
+// A site's own advert is a tick old. Going by that, it could nominate a rival for one tick, and so
+// start two elections at once.
+fn is_eligible(site: SiteId, me: SiteId, heard: [Advert?]) -> Bool {
+  if site == me { return hears_majority(heard) }
+  heard[site] is some(advert) and advert.reaches_majority
+}
+
+fn hears_majority(heard: [Advert?]) -> Bool { majority_says(heard, _ => true) }
 
 fn holds_office(site: SiteId, heard: [Advert?]) -> Bool {
   heard.get(site) is some(some(advert)) and advert.follows(site)

@@ -9,8 +9,12 @@ test "a site counts itself toward a majority, and half isn't enough" {
 }
 
 test "a site nominates the first site that advertises a majority" {
-  expect next_advert(0, [weak(:undecided), strong(:undecided), strong(:undecided)]).nominates(1)
-  expect next_advert(0, [weak(:undecided), weak(:undecided), none]).stance == :undecided
+  expect next_advert(2, [weak(:undecided), strong(:undecided), strong(:undecided)]).nominates(1)
+  expect next_advert(0, [weak(:undecided), weak(:undecided), none, none]).stance == :undecided
+}
+
+test "a site that has just gained a majority doesn't pass itself over" {
+  expect next_advert(0, [weak(:undecided), strong(:undecided), none]).nominates(0)
 }
 
 test "a majority of nominations wins office" {

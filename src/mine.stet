@@ -1,0 +1,117 @@
+// The whole mine: every site on one network, and an observer that sees what no single site can.
+// The observer only reports, and never influences a site.
+import ./loads { Load }
+import ./network { LinkChange, Network }
+import ./quorum { SiteId, is_majority }
+import ./site { Packet, Site }
+
+pub type StallReason = no_majority | electing
+
+pub type Event =
+  | elected(site: SiteId, log_size: Size)
+  | fetched(site: SiteId, source: SiteId, log_size: Size)
+  | leads(site: SiteId, round: Size)
+  | resigned(site: SiteId)
+  | committed(site: SiteId, position: Size, load: Load)
+  | stalled(StallReason)
+  | resumed(stalled_ticks: Int)
+
+pub data Stall { since: Size, reason: StallReason }
+
+pub type Mine {
+  pub readonly sites: List<Site>,
+  pub readonly now: Size = 0,
+  pub readonly committed: List<Load> = [],
+  pub readonly stall: Stall? = none,
+  network: Network,
+}
+
+pub fn Mine.new(site_count: Size, seed: Int) -> Mine {
+  Mine {
+    sites: List.filled_by(site_count, me => Site(me, site_count)),
+    network: Network(site_count, seed),
+  }
+}
+
+// How long after the last change the mine is sure to be quiet. That allows for a few elections in a
+// row, and for a load that has to pass through every site.
+pub fn settling_ticks(site_count: Size) -> Int { 60 + network.max_delay * site_count }
+
+pub fn Mine.change_links(edit self, change: LinkChange) { @network.change(change) }
+
+pub fn Mine.enter_load(edit self, site: SiteId, label: Str) { @sites[site].enter_load(label) }
+
+// Runs one tick, and returns what happened in it.
+pub fn Mine.step(edit self) -> List<Event> {
+  var events = List<Event>()
+  for packet in take @network.advance() { @deliver(packet, edit events) }
+  for me in 0..@sites.size { @tick_site(me, edit events) }
+  @note_stall(edit events)
+  @note_commits(edit events)
+  @now += 1
+  events
+}
+
+// The site that could commit a load now. A site that merely believes that it leads doesn't count.
+pub fn Mine.working_leader(self) -> SiteId? {
+  @sites.find_where(leader => {
+    leader.is_leading()
+      and is_majority(@sites.count(voter => @supports(voter, leader)), @sites.size)
+  })
+}
+
+fn Mine.supports(self, voter: Site, leader: Site) -> Bool {
+  @network.reaches(voter.me, leader.me)
+    and voter.advert.follows(leader.me)
+    and voter.replica.promised == leader.replica.promised
+}
+
+fn Mine.deliver(edit self, take packet: Packet, edit events: List<Event>) {
+  source = packet.from
+  edit site = @sites[packet.to]
+  had = site.replica.version()
+  if site.receive(packet) is some(reply) { @network.send(reply) }
+
+  if site.holds_office() and site.replica.is_candidate() and site.replica.version() != had {
+    events.push(:fetched(site.me, source, site.replica.log.size))
+  }
+}
+
+fn Mine.tick_site(edit self, me: SiteId, edit events: List<Event>) {
+  edit site = @sites[me]
+  was_in_office = site.holds_office()
+  had = site.replica.version()
+  for packet in take site.tick() { @network.send(packet) }
+
+  if site.holds_office() != was_in_office {
+    events.push(if was_in_office { :resigned(me) } else { :elected(me, had.size) })
+  }
+
+  // A tick changes the ballot of a site's log only when that site starts to lead.
+  ballot = site.replica.log_ballot
+  if ballot != had.ballot { events.push(:leads(me, ballot.round)) }
+}
+
+fn Mine.note_stall(edit self, edit events: List<Event>) {
+  if @working_leader() is not none {
+    if @stall.take() is some(ended) { events.push(:resumed(@now - ended.since)) }
+    return
+  }
+
+  can_elect = @sites.any(site => @network.reaches_majority(site.me))
+  reason = if can_elect { StallReason.electing } else { :no_majority }
+  if @stall?.reason != reason {
+    @stall = Stall { since: @stall?.since else @now, reason }
+    events.push(:stalled(reason))
+  }
+}
+
+fn Mine.note_commits(edit self, edit events: List<Event>) {
+  for site in @sites {
+    for position in @committed.size..site.replica.committed {
+      load = site.replica.log[position]
+      @committed.push(load)
+      events.push(:committed(site.me, position, load))
+    }
+  }
+}

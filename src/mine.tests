@@ -1,0 +1,76 @@
+fn Mine.run(edit self, ticks: Int) -> List<Event> {
+  var events = List<Event>()
+  for _ in 0..ticks { events.append(@step()) }
+  events
+}
+
+fn Mine.settle(edit self) -> List<Event> { @run(settling_ticks(@sites.size)) }
+
+fn Mine.labels(self) -> Text { @committed.map(load => load.label).join(" ") }
+
+// A mine whose site 0 leads, and is linked to just the sites that are listed.
+fn led_by_first(site_count: Size, followers: [SiteId], seed: Int) -> Mine {
+  var mine = Mine(site_count, seed)
+  mine.change_links(:only(followers.map(follower => (0, follower))))
+  _ = mine.settle()
+  expect mine.working_leader() == 0
+  mine
+}
+
+test "a leader that keeps one link but loses its majority gives way to the hub" (seed: Int) {
+  var mine = led_by_first(5, [1, 2, 3, 4], seed)
+  mine.change_links(:only([(2, 0), (2, 1), (2, 3), (2, 4)]))
+  mine.enter_load(0, "a")
+  events = mine.settle()
+  expect events.first() == :stalled(:electing) and events.has(:resigned(0))
+  expect mine.working_leader() == 2 and mine.labels() == "a"
+}
+
+test "a stale hub is elected, fetches, leads and only then commits" (seed: Int) {
+  var mine = led_by_first(4, [1, 2], seed)
+  mine.enter_load(0, "old")
+  _ = mine.settle()
+
+  mine.change_links(:only([(3, 1), (3, 2)]))
+  mine.enter_load(3, "new")
+  match mine.settle() {
+    [
+      :stalled(:electing),
+      :resigned(0),
+      :elected(3, 0),
+      :fetched(3, 1 | 2, 1),
+      :leads(3, 2),
+      :resumed(_),
+      :committed(3, 1, _),
+    ] => expect mine.labels() == "old new"
+    else => panic("the events are out of order")
+  }
+}
+
+test "the two ends of a chain don't fight over the middle" (seed: Int) {
+  var mine = led_by_first(3, [1, 2], seed)
+  mine.change_links(:only([(0, 1), (1, 2)]))
+  mine.enter_load(2, "a")
+  expect mine.run(200) is [:committed(0, 0, _)]
+}
+
+test "a stall lasts while no site has a majority, and its loads wait" (seed: Int) {
+  var mine = led_by_first(4, [1, 2, 3], seed)
+  mine.change_links(:only([(0, 1), (2, 3)]))
+  mine.enter_load(0, "a")
+  expect mine.run(100) == [:stalled(:no_majority), :resigned(0)]
+
+  mine.change_links(:heal)
+  events = mine.settle()
+  expect events.first() == :stalled(:electing)
+  expect events.any(event => event is :resumed(ticks) and ticks > 100)
+  expect mine.labels() == "a"
+}
+
+test "a short blackout is a stall, but needs no election" (seed: Int) {
+  var mine = led_by_first(3, [1, 2], seed)
+  mine.change_links(:only([]))
+  expect mine.step() == [:stalled(:no_majority)]
+  mine.change_links(:heal)
+  expect mine.step() == [:resumed(1)]
+}
