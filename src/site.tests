@@ -1,3 +1,4 @@
+import random
 import ./replica { Ballot }
 
 fn new_sites(count: Size) -> List<Site> { List.filled_by(count, me => Site(me, count)) }
@@ -84,4 +85,46 @@ test "a late beacon doesn't keep its sender alive" {
   expect sites[0].advert.reaches_majority
   _ = sites[0].tick()
   expect not sites[0].advert.reaches_majority
+}
+
+type SiteCount = Int where 2 <= it <= 5
+
+// This network is worse than the command's. It loses packets in one direction, repeats them, and
+// delivers some that are very old, while the sites tick at uneven rates.
+test "sites agree on what's committed, whatever happens to their packets" (
+  count: SiteCount,
+  seed: Int,
+) {
+  set_time_limit(120s)
+  var sites = new_sites(count), sent = List<Packet>(), agreed = List<Load>()
+  var rng = random.new(seed), is_deaf = List<Bool>()
+  for step in 0..1500 {
+    if step % 100 == 0 {
+      is_deaf = List.filled_by(count * count, _ => rng.below(3) == 0)
+    }
+
+    me = rng.below(count)
+    if rng.below(20) == 0 { sites[me].enter_load("load {step}") }
+
+    var arriving = sites[me].tick()
+    sent.extend(arriving)
+    arriving.push(sent[rng.below(sent.size)])
+    while arriving.pop() is some(packet) {
+      if is_deaf[packet.from * count + packet.to] { continue }
+      edit receiver = sites[packet.to]
+      if receiver.receive(packet) is some(reply) {
+        sent.push(reply)
+        arriving.push(reply)
+      }
+    }
+
+    for site in sites {
+      for at, load in site.replica.committed_loads() {
+        if at == agreed.size { agreed.push(load) }
+        expect load == agreed[at]
+      }
+    }
+  }
+
+  expect Set.of(agreed.map(load => load.label)).size == agreed.size
 }

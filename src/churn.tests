@@ -1,0 +1,201 @@
+// The rules in NOTES.md, tried on a whole mine while its links change. The link map and the loads
+// are tracked here too, so that the checks don't rely on the mine's own view of them.
+import random { Rng }
+import ./mine { Event, Mine }
+import ./network { Link }
+
+type SiteCount = Int where 1 <= it <= 7
+
+data Entered { site: Size, label: Text }
+
+type Trial {
+  mine: Mine,
+  site_count: Size,
+  links: List<Link>,
+  entered: List<Entered> = [],
+  committed: List<Text> = [],
+}
+
+fn link_between(a: Size, b: Size) -> Link {
+  if a > b { (a, b) } else { (b, a) }
+}
+
+fn all_pairs(site_count: Size) -> List<Link> {
+  var pairs = List<Link>()
+  for a in 0..site_count {
+    for b in 0..a { pairs.push((a, b)) }
+  }
+
+  pairs
+}
+
+fn Trial.new(site_count: Size, seed: Int) -> Trial {
+  Trial { mine: Mine(site_count, seed), site_count, links: all_pairs(site_count) }
+}
+
+fn Trial.set_links(edit self, take links: List<Link>) {
+  @mine.change_links(:only(links))
+  @links = links
+}
+
+fn Trial.enter(edit self, site: Size) {
+  label = "load {@entered.size}"
+  @entered.push(Entered { site, label })
+  @mine.enter_load(site, label)
+}
+
+fn Trial.is_linked(self, a: Size, b: Size) -> Bool { @links.has(link_between(a, b)) }
+
+fn Trial.has_majority(self, site: Size) -> Bool {
+  2 * (1 + @links.count(((a, b)) => a == site or b == site)) > @site_count
+}
+
+fn Trial.sites_with_path_to(self, target: Size) -> Set<Size> {
+  var found = Set.of([target])
+  for _ in 0..@site_count {
+    for (a, b) in @links {
+      if found.has(a) or found.has(b) { found.extend([a, b]) }
+    }
+  }
+
+  found
+}
+
+// Runs some ticks, and checks rules 2, 4 and 5 after each.
+fn Trial.run(edit self, ticks: Int) -> List<Event> {
+  var events = List<Event>()
+  for _ in 0..ticks {
+    for event in @mine.step() {
+      @check_event(event)
+      events.push(event)
+    }
+
+    for site in @mine.sites {
+      for at, load in site.replica.committed_loads() { expect load.label == @committed[at] }
+    }
+  }
+
+  events
+}
+
+fn Trial.check_event(edit self, event: Event) {
+  if event is :committed(_, position, load) {
+    expect position == @committed.size and not @committed.has(load.label)
+    expect @entered.has(Entered { site: load.origin, label: load.label })
+    @committed.push(load.label)
+  }
+
+  // A winner that has already been overtaken can't know what its successor has committed.
+  if event is :leads(winner, _) {
+    replica = @mine.sites[winner].replica
+    if @mine.sites.all(site => site.replica.log_ballot <= replica.log_ballot) {
+      expect replica.log.first_items(@committed.size).map(load => load.label) == @committed
+    }
+  }
+}
+
+// Most maps last less than an election does, so that elections are cut off at every stage.
+fn Trial.churn(edit self, edit rng: Rng, kept: [Link]) -> List<Event> {
+  var events = List<Event>()
+  for _ in 0..20 {
+    percent_up = rng.between(20, 80)
+    @set_links(all_pairs(@site_count).filter(link => kept.has(link) or rng.below(100) < percent_up))
+    @enter(rng.below(@site_count))
+    events.append(@run(rng.between(1, 25)))
+  }
+
+  events
+}
+
+// Leaves the links alone, and checks rules 1 and 6. Returns the leader.
+fn Trial.settle(edit self) -> Size? {
+  _ = @run(mine.settling_ticks(@site_count))
+  expect @run(20).is_empty()
+
+  in_office = @mine.sites.filter(site => site.holds_office()).map(site => site.me)
+  if not @mine.sites.any(site => @has_majority(site.me)) {
+    expect in_office.is_empty() and @mine.stall?.reason == :no_majority
+    return none
+  }
+
+  [leader] = in_office else panic("{in_office.size} sites hold office")
+  expect @has_majority(leader) and @mine.working_leader() == leader
+
+  connected = @sites_with_path_to(leader)
+  expect @entered.all(load => @committed.has(load.label) or not connected.has(load.site))
+  for site in @mine.sites {
+    if @is_linked(site.me, leader) { expect site.replica.committed == @committed.size }
+  }
+
+  leader
+}
+
+test "after any churn, leadership settles and the loads are committed" (
+  site_count: SiteCount,
+  seed: Int,
+) {
+  set_time_limit(120s)
+  var trial = Trial(site_count, seed), rng = random.stream(seed, 1)
+  _ = trial.churn(edit rng, [])
+  _ = trial.settle()
+
+  trial.set_links(all_pairs(site_count))
+  expect trial.settle() is not none
+  expect trial.committed.size == trial.entered.size
+
+  // Each site's loads are committed in the order that they were entered.
+  for site in 0..site_count {
+    labels = trial.entered.filter(load => load.site == site).map(load => load.label)
+    expect trial.committed.filter(label => labels.has(label)) == labels
+  }
+}
+
+test "while a leader keeps a bare majority, nothing that the other links do disturbs it" (
+  site_count: SiteCount,
+  seed: Int,
+) {
+  set_time_limit(120s)
+
+  // The first churn leaves some sites with stale logs, and with promises to failed candidates.
+  var trial = Trial(site_count, seed), rng = random.stream(seed, 1)
+  _ = trial.churn(edit rng, [])
+  hub = rng.below(site_count)
+  trial.set_links(all_pairs(site_count).filter(((a, b)) => a == hub or b == hub))
+  leader = trial.settle() else panic("the hub has a majority")
+
+  ballot = trial.mine.sites[leader].replica.promised
+  voters = trial.mine.sites.filter(site => {
+    trial.is_linked(site.me, leader) and site.replica.promised == ballot
+  })
+
+  kept = rng.sample(voters, site_count / 2).map(site => link_between(site.me, leader))
+
+  expect trial.churn(edit rng, kept).all(event => event is :committed(_, _, _))
+  expect trial.settle() == leader
+}
+
+fn map_of_four(bits: Int) -> List<Link> {
+  var links = List<Link>()
+  for at, link in all_pairs(4) {
+    if ((bits >> at) & 1) == 1 { links.push(link) }
+  }
+
+  links
+}
+
+test "four sites settle after a change from any link map to any other" {
+  set_time_limit(120s)
+  for first in 0..64 {
+    var before = Trial(4, first)
+    before.set_links(map_of_four(first))
+    for site in 0..4 { before.enter(site) }
+    _ = before.settle()
+
+    for second in 0..64 {
+      var after = copy before
+      after.set_links(map_of_four(second))
+      for site in 0..4 { after.enter(site) }
+      _ = after.settle()
+    }
+  }
+}
