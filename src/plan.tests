@@ -1,0 +1,55 @@
+test "reads every kind of line" {
+  plan = parse("""
+    # A comment, and then a blank line.
+
+    sites pit yard port
+    0 cut pit-yard port-pit
+    5\tjoin yard-pit\r
+    5 load port train #7,   8200 t
+    6 only yard-port
+    7 only
+    9 heal
+    """)
+
+  expect plan.names == ["pit", "yard", "port"]
+  expect plan.steps == [
+    Step { tick: 0, action: :change_links(:cut([(0, 1), (2, 0)])) },
+    Step { tick: 5, action: :change_links(:join([(1, 0)])) },
+    Step { tick: 5, action: :load(2, "train #7, 8200 t") },
+    Step { tick: 6, action: :change_links(:only([(1, 2)])) },
+    Step { tick: 7, action: :change_links(:only([])) },
+    Step { tick: 9, action: :change_links(:heal) },
+  ]
+}
+
+fn problem_in(text: Str) -> Problem? {
+  _ = parse(text) catch mistake { return mistake.problem }
+  none
+}
+
+test problem_in {
+  ""                                   => :no_sites
+  "sites"                              => :no_sites
+  "0 heal"                             => :no_sites
+  "sites rail-yard"                    => :bad_name("rail-yard")
+  "sites a b a"                        => :repeated_name("a")
+  "sites a\nsites b"                   => :bad_tick("sites")
+  "sites a\n-1 heal"                   => :bad_tick("-1")
+  "sites a\n72057594037927936 heal"    => none
+  "sites a\n72057594037927937 heal"    => :bad_tick("72057594037927937")
+  "sites a\n99999999999999999999 heal" => :bad_tick("99999999999999999999")
+  "sites a\n2 heal\n1 heal"            => :out_of_order
+  "sites a\n1"                         => :bad_action
+  "sites a\n1 cut"                     => :bad_action
+  "sites a\n1 heal a"                  => :bad_action
+  "sites a\n1 load a"                  => :bad_action
+  "sites a b\n1 cut a"                 => :bad_link("a")
+  "sites a b\n1 cut a-"                => :bad_link("a-")
+  "sites a b\n1 cut a-a"               => :bad_link("a-a")
+  "sites a b\n1 cut a-b-a"             => :bad_link("a-b-a")
+  "sites a b\n1 join a-c"              => :unknown_site("c")
+  "sites a b\n1 load c ore"            => :unknown_site("c")
+  "sites a\n1 load a \u{1b}[2J"        => :unprintable
+}
+
+expect parse("# The pit.\nsites pit\n\n1 dig") fails Mistake { line_number: 4, .. }
