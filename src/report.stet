@@ -1,0 +1,94 @@
+// Plays a plan on a mine, and puts what happens into words.
+import ./loads
+import ./mine { Event, Mine, StallReason }
+import ./network { Link }
+import ./plan { Action, Plan }
+
+// Prints a line for each step of the plan and each event, runs on until the mine has settled, and
+// ends with a summary.
+pub fn play(plan: Plan, seed: Int, print: fn(Str)) {
+  names = plan.names
+  var world = Mine(names.size, seed)
+  for step in plan.steps {
+    run_until(step.tick, edit world, names, print)
+    print(stamped(step.tick, "> {describe_action(step.action, names)}"))
+    match step.action {
+      :change_links(change) => world.change_links(change)
+      :load(site, label) => world.enter_load(site, label)
+    }
+  }
+
+  run_until(world.now + mine.settling_ticks(names.size), edit world, names, print)
+  print("")
+  print_summary(plan, world, print)
+}
+
+fn run_until(end: Int, edit world: Mine, names: [Text], print: fn(Str)) {
+  for tick in world.now..end {
+    for event in world.step() { print(stamped(tick, describe_event(event, names))) }
+  }
+}
+
+fn stamped(tick: Int, text: Str) -> Text { "{tick}".pad_start(5) + "  {text}" }
+
+fn describe_action(action: Action, names: [Text]) -> Text {
+  match action {
+    :change_links(:cut(links)) => "cut{describe_links(links, names)}"
+    :change_links(:join(links)) => "join{describe_links(links, names)}"
+    :change_links(:only(links)) => "only{describe_links(links, names)}"
+    :change_links(:heal) => "heal"
+    :load(site, label) => "load {names[site]} {label}"
+  }
+}
+
+fn describe_links(links: [Link], names: [Text]) -> Text {
+  links.map(((a, b)) => " {names[a]}-{names[b]}").join("")
+}
+
+fn describe_event(event: Event, names: [Text]) -> Text {
+  match event {
+    :elected(site, size) => "{names[site]} is elected, with {counted(size, "load")} in its log"
+    :fetched(site, source, size) =>
+      "{names[site]} fetches the log from {names[source]}, and now has {counted(size, "load")}"
+    :leads(site, round) => "{names[site]} leads, in round {round}"
+    :resigned(site) => "{names[site]} steps down"
+    :committed(site, position, load) =>
+      "{names[site]} commits #{position + 1} from {names[load.origin]}: {load.label}"
+    :stalled(reason) => "stall: {describe_stall(reason)}"
+    :resumed(ticks) => "stall ends after {counted(ticks, "tick")}"
+  }
+}
+
+fn describe_stall(reason: StallReason) -> Str {
+  match reason {
+    :no_majority => "no site can reach a majority"
+    :electing => "no working leader yet"
+  }
+}
+
+// `with_noun` would add commas, which no other number in the report has.
+fn counted(count: Int, noun: Str) -> Text {
+  if count == 1 { "1 {noun}" } else { "{count} {noun}s" }
+}
+
+fn print_summary(plan: Plan, world: Mine, print: fn(Str)) {
+  names = plan.names
+  if world.working_leader() is some(leader) { print("leader: {names[leader]}") }
+  if world.stall is some(stall) {
+    print("leader: none since tick {stall.since}, {describe_stall(stall.reason)}")
+  }
+
+  known = world.sites.map(site => "{names[site.me]} {site.replica.committed}").join(", ")
+  print("committed: {counted(world.committed.size, "load")} (known at {known})")
+
+  // Each site's loads are committed in order, so those that wait are its last ones.
+  var unmatched = loads.count_by_origin(world.committed, names.size)
+  for step in plan.steps {
+    :load(site, label) = step.action else continue
+    if unmatched[site] > 0 {
+      unmatched[site] -= 1
+    } else {
+      print("waiting at {names[site]}: {label}")
+    }
+  }
+}
