@@ -97,7 +97,7 @@ pub fn Replica.try_to_lead(edit self, reports: [Status?]) -> Bool {
   true
 }
 
-fn clears_to_lead(report: Status?, ballot: Ballot, held: Version) -> Bool {
+pub fn clears_to_lead(report: Status?, ballot: Ballot, held: Version) -> Bool {
   report is some(status) and status.promised == ballot and status.version <= held
 }
 
@@ -109,6 +109,13 @@ pub fn Replica.append(edit self, take load: Load) {
 
 // Commits each load that a majority has voted for.
 pub fn Replica.count_votes(edit self, reports: [Status?]) {
+  claim @committed == @log.size
+    or 2 * reports.count(report => votes_for(report, @log_ballot, @committed)) <= reports.size
+  claim identical(self, Replica { ..old self, committed: @committed })
+  claim every at in old @committed..@committed {
+    2 * reports.count(report => votes_for(report, @log_ballot, at)) > reports.size
+  }
+
   while @committed < @log.size {
     votes = reports.count(report => votes_for(report, @log_ballot, @committed))
     if not is_majority(votes, reports.size) { return }
@@ -116,7 +123,7 @@ pub fn Replica.count_votes(edit self, reports: [Status?]) {
   }
 }
 
-fn votes_for(report: Status?, ballot: Ballot, position: Int) -> Bool {
+pub fn votes_for(report: Status?, ballot: Ballot, position: Int) -> Bool {
   report is some(status)
     and status.promised == ballot
     and status.version.ballot == ballot

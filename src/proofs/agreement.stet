@@ -1,0 +1,402 @@
+// The invariant of a Cluster, and why each step keeps it.
+//
+// A position is *chosen* under a ballot once a majority has voted for it, and *choosable* while
+// that could still happen. The heart of the proof is `is_safe`: a log already holds whatever is
+// choosable under a lower ballot than its own.
+part of agreement
+
+spec fn is_no_better(a: Replica, b: Replica) -> Bool {
+  a.log_ballot < b.log_ballot or (a.log_ballot == b.log_ballot and a.log.size <= b.log.size)
+}
+
+spec fn has_voted(past: [Replica], site: Int, ballot: Ballot, at: Int) -> Bool {
+  any state in past {
+    state.me == site
+      and state.promised == ballot
+      and state.log_ballot == ballot
+      and at < state.log.size
+  }
+}
+
+spec fn may_vote(sites: [Replica], past: [Replica], site: Int, ballot: Ballot, at: Int) -> Bool {
+  has_voted(past, site, ballot, at) or (0 <= site < sites.size and sites[site].promised <= ballot)
+}
+
+spec fn is_chosen(site_count: Int, past: [Replica], ballot: Ballot, at: Int) -> Bool {
+  opaque
+  2 * range_list(0, site_count).count(site => has_voted(past, site, ballot, at)) > site_count
+}
+
+spec fn is_choosable(sites: [Replica], past: [Replica], ballot: Ballot, at: Int) -> Bool {
+  opaque
+  2 * range_list(0, sites.size).count(site => may_vote(sites, past, site, ballot, at)) > sites.size
+}
+
+spec fn holds(state: Replica, at: Int, load: Load) -> Bool {
+  0 <= at < state.log.size and state.log[at] == load
+}
+
+spec fn was_proposed(past: [Replica], ballot: Ballot, at: Int, load: Load) -> Bool {
+  any state in past { state.log_ballot == ballot and holds(state, at, load) }
+}
+
+spec fn was_decided(
+  site_count: Int,
+  past: [Replica],
+  by_ballot: Ballot,
+  at: Int,
+  load: Load,
+) -> Bool {
+  any state in past {
+    state.log_ballot <= by_ballot
+      and holds(state, at, load)
+      and is_chosen(site_count, past, state.log_ballot, at)
+  }
+}
+
+spec fn is_safe(sites: [Replica], past: [Replica], state: Replica) -> Bool {
+  every lower: Ballot {
+    every at: Size {
+      if lower < state.log_ballot and is_choosable(sites, past, lower, at) {
+        at < state.log.size and was_proposed(past, lower, at, state.log[at])
+      }
+    }
+  }
+}
+
+spec fn commits_are_decided(site_count: Int, past: [Replica], state: Replica) -> Bool {
+  state.committed <= state.log.size and every at in 0..state.committed {
+    was_decided(site_count, past, state.log_ballot, at, state.log[at])
+  }
+}
+
+// Logs from the same ballot differ only in length.
+spec fn matches(a: Replica, b: Replica) -> Bool {
+  if a.log_ballot == b.log_ballot {
+    every at in 0..a.log.size {
+      if at < b.log.size { a.log[at] == b.log[at] }
+    }
+  }
+}
+
+// No log is ahead of the leader that it came from.
+spec fn trails_its_leader(sites: [Replica], state: Replica) -> Bool {
+  state.log.size == 0
+    or (state.log_ballot.site < sites.size and is_no_better(state, sites[state.log_ballot.site]))
+}
+
+// A site's promise and its log only move forward.
+spec fn precedes(earlier: Replica, later: Replica) -> Bool {
+  earlier.promised <= later.promised and is_no_better(earlier, later)
+}
+
+spec fn is_history(sites: [Replica], past: [Replica]) -> Bool {
+  (every site, state in sites { state.me == site and past.has(state) })
+    and (every state in past { state.me < sites.size and precedes(state, sites[state.me]) })
+    and every a in past {
+      every b in past {
+        if a.me == b.me and a.promised < b.promised { is_no_better(a, b) }
+      }
+    }
+}
+
+spec fn is_sound(sites: [Replica], past: [Replica]) -> Bool {
+  is_history(sites, past)
+    and (every a in past {
+      every b in past { matches(a, b) }
+    })
+    and (every state in past { trails_its_leader(sites, state) })
+    and (every state in past { is_safe(sites, past, state) })
+    and every state in past { commits_are_decided(sites.size, past, state) }
+}
+
+proof fn count_grows<T: Exact>(items: [T], narrow: fn(T) -> Bool, wide: fn(T) -> Bool) {
+  require every item in items {
+    if narrow(item) { wide(item) }
+  }
+
+  claim items.count(narrow) <= items.count(wide)
+}
+
+proof fn chosen_is_choosable(sites: [Replica], past: [Replica], ballot: Ballot, at: Int) {
+  require is_chosen(sites.size, past, ballot, at)
+  claim is_choosable(sites, past, ballot, at)
+
+  count_grows(
+    range_list(0, sites.size),
+    site => has_voted(past, site, ballot, at),
+    site => may_vote(sites, past, site, ballot, at),
+  )
+}
+
+// A committed load is in every log from a later ballot.
+proof fn later_log_has_it(sites: [Replica], past: [Replica], a: Replica, b: Replica, at: Size) {
+  require is_sound(sites, past), past.has(a), past.has(b)
+  require at < a.committed, a.log_ballot < b.log_ballot
+  claim holds(b, at, a.log[at])
+
+  prove was_decided(sites.size, past, a.log_ballot, at, a.log[at])
+  prove is_safe(sites, past, b)
+  prove every voter in past {
+    if voter.log_ballot <= a.log_ballot
+        and holds(voter, at, a.log[at])
+        and is_chosen(sites.size, past, voter.log_ballot, at) {
+      holds(b, at, a.log[at])
+    }
+  } by {
+    chosen_is_choosable(sites, past, voter.log_ballot, at)
+    prove at < b.log.size and was_proposed(past, voter.log_ballot, at, b.log[at])
+  }
+}
+
+proof fn chosen_stays(site_count: Int, past: [Replica], next: Replica, ballot: Ballot, at: Int) {
+  require is_chosen(site_count, past, ballot, at)
+  claim is_chosen(site_count, past + [next], ballot, at)
+
+  count_grows(
+    range_list(0, site_count),
+    site => has_voted(past, site, ballot, at),
+    site => has_voted(past + [next], site, ballot, at),
+  )
+}
+
+proof fn choosable_only_shrinks(
+  sites: [Replica],
+  past: [Replica],
+  next: Replica,
+  ballot: Ballot,
+  at: Int,
+) {
+  require next.me < sites.size, sites[next.me].promised <= next.promised
+  require is_choosable(sites.with_item_at(next.me, next), past + [next], ballot, at)
+  claim is_choosable(sites, past, ballot, at)
+
+  spec new_sites = sites.with_item_at(next.me, next)
+  count_grows(
+    range_list(0, sites.size),
+    site => may_vote(new_sites, past + [next], site, ballot, at),
+    site => may_vote(sites, past, site, ballot, at),
+  )
+}
+
+proof fn safe_stays(sites: [Replica], past: [Replica], next: Replica, state: Replica) {
+  require next.me < sites.size, sites[next.me].promised <= next.promised
+  require is_safe(sites, past, state)
+  claim is_safe(sites.with_item_at(next.me, next), past + [next], state)
+
+  prove every lower: Ballot {
+    every at: Size {
+      if lower < state.log_ballot
+          and is_choosable(sites.with_item_at(next.me, next), past + [next], lower, at) {
+        at < state.log.size and was_proposed(past + [next], lower, at, state.log[at])
+      }
+    }
+  } by {
+    choosable_only_shrinks(sites, past, next, lower, at)
+    prove at < state.log.size and was_proposed(past, lower, at, state.log[at])
+  }
+}
+
+proof fn decided_stays(site_count: Int, past: [Replica], next: Replica, state: Replica) {
+  require commits_are_decided(site_count, past, state)
+  claim commits_are_decided(site_count, past + [next], state)
+
+  prove every at in 0..state.committed {
+    was_decided(site_count, past + [next], state.log_ballot, at, state.log[at])
+  } by {
+    prove was_decided(site_count, past, state.log_ballot, at, state.log[at])
+    prove every voter in past {
+      if is_chosen(site_count, past, voter.log_ballot, at) {
+        is_chosen(site_count, past + [next], voter.log_ballot, at)
+      }
+    } by {
+      chosen_stays(site_count, past, next, voter.log_ballot, at)
+    }
+  }
+}
+
+proof fn history_grows(sites: [Replica], past: [Replica], next: Replica) {
+  require is_history(sites, past), next.me < sites.size, precedes(sites[next.me], next)
+  claim is_history(sites.with_item_at(next.me, next), past + [next])
+}
+
+// What every kind of step has to show of the new state. The old states then look after themselves.
+proof fn step_is_sound(sites: [Replica], past: [Replica], next: Replica) {
+  require is_sound(sites, past), next.me < sites.size, precedes(sites[next.me], next)
+  require every state in past { matches(state, next) }
+  require next.log_ballot.site == next.me or trails_its_leader(sites, next)
+  require is_safe(sites, past, next), commits_are_decided(sites.size, past, next)
+  claim is_sound(sites.with_item_at(next.me, next), past + [next])
+
+  spec new_sites = sites.with_item_at(next.me, next)
+  spec new_past = past + [next]
+  history_grows(sites, past, next)
+  prove every a in new_past {
+    every b in new_past { matches(a, b) }
+  }
+
+  prove every state in new_past { trails_its_leader(new_sites, state) }
+  prove every state in new_past { is_safe(new_sites, new_past, state) } by {
+    safe_stays(sites, past, next, state)
+  }
+
+  prove every state in new_past { commits_are_decided(sites.size, new_past, state) } by {
+    decided_stays(sites.size, past, next, state)
+  }
+}
+
+spec fn has_same_log(a: Replica, b: Replica) -> Bool {
+  a.log_ballot == b.log_ballot and a.log == b.log
+}
+
+proof fn promising_is_sound(sites: [Replica], past: [Replica], next: Replica) {
+  require is_sound(sites, past), next.me < sites.size, has_same_log(sites[next.me], next)
+  require sites[next.me].promised <= next.promised, next.committed == sites[next.me].committed
+  claim is_sound(sites.with_item_at(next.me, next), past + [next])
+
+  prove past.has(sites[next.me])
+
+  step_is_sound(sites, past, next)
+}
+
+proof fn appending_is_sound(sites: [Replica], past: [Replica], next: Replica, load: Load) {
+  require is_sound(sites, past), next.me < sites.size, next.log_ballot.site == next.me
+  require next.promised == sites[next.me].promised, next.log_ballot == sites[next.me].log_ballot
+  require next.log == sites[next.me].log + [load], next.committed == sites[next.me].committed
+  claim is_sound(sites.with_item_at(next.me, next), past + [next])
+
+  prove past.has(sites[next.me])
+
+  step_is_sound(sites, past, next)
+}
+
+proof fn count_by_index<T: Exact>(items: [T], by_item: fn(T) -> Bool, by_index: fn(Int) -> Bool) {
+  require every at, item in items {
+    if by_item(item) { by_index(at) }
+  }
+
+  claim items.count(by_item) <= range_list(0, items.size).count(by_index)
+}
+
+proof fn committing_is_sound(sites: [Replica], past: [Replica], next: Replica, reports: [Status?]) {
+  require is_sound(sites, past), are_genuine(reports, sites.size, past), next.me < sites.size
+  require has_same_log(sites[next.me], next), next.promised == sites[next.me].promised
+  require every at in sites[next.me].committed..next.committed {
+    2 * reports.count(report => replica.votes_for(report, next.log_ballot, at)) > reports.size
+  }
+
+  claim is_sound(sites.with_item_at(next.me, next), past + [next])
+
+  prove past.has(sites[next.me])
+  prove every at in sites[next.me].committed..next.committed {
+    is_chosen(sites.size, past, next.log_ballot, at)
+  } by {
+    count_by_index(
+      reports,
+      report => replica.votes_for(report, next.log_ballot, at),
+      site => has_voted(past, site, next.log_ballot, at),
+    )
+  }
+
+  step_is_sound(sites, past, next)
+}
+
+spec fn has_cleared(past: [Replica], site: Int, candidate: Replica) -> Bool {
+  any state in past {
+    state.me == site and state.promised == candidate.promised and is_no_better(state, candidate)
+  }
+}
+
+// The majority that promised overlaps any that could choose, in a site that voted before it
+// promised.
+proof fn candidate_has_choosable(
+  sites: [Replica],
+  past: [Replica],
+  candidate: Replica,
+  lower: Ballot,
+  at: Size,
+) {
+  require is_sound(sites, past), past.has(candidate)
+  require 2 * range_list(0, sites.size).count(site => has_cleared(past, site, candidate))
+    > sites.size
+  require lower < candidate.promised, is_choosable(sites, past, lower, at)
+  claim at < candidate.log.size and was_proposed(past, lower, at, candidate.log[at])
+
+  counts_overlap(
+    range_list(0, sites.size),
+    site => has_cleared(past, site, candidate),
+    site => may_vote(sites, past, site, lower, at),
+  )
+  prove any site in 0..sites.size {
+    has_cleared(past, site, candidate) and has_voted(past, site, lower, at)
+  }
+
+  prove lower < candidate.log_ballot or (lower == candidate.log_ballot and at < candidate.log.size)
+  prove is_safe(sites, past, candidate)
+}
+
+proof fn leading_is_sound(sites: [Replica], past: [Replica], next: Replica, reports: [Status?]) {
+  require is_sound(sites, past), are_genuine(reports, sites.size, past), next.me < sites.size
+  require sites[next.me].is_candidate(), next.promised == sites[next.me].promised
+  require next.log_ballot == next.promised
+  require next.log == sites[next.me].log, next.committed == sites[next.me].committed
+  require 2 * reports.count(
+    report => replica.clears_to_lead(report, next.promised, sites[next.me].version())
+  ) > reports.size
+  claim is_sound(sites.with_item_at(next.me, next), past + [next])
+
+  spec candidate = sites[next.me]
+  prove past.has(candidate)
+  count_by_index(
+    reports,
+    report => replica.clears_to_lead(report, next.promised, candidate.version()),
+    site => has_cleared(past, site, candidate),
+  )
+  prove every lower: Ballot {
+    every at: Size {
+      if lower < next.log_ballot and is_choosable(sites, past, lower, at) {
+        at < next.log.size and was_proposed(past, lower, at, next.log[at])
+      }
+    }
+  } by {
+    candidate_has_choosable(sites, past, candidate, lower, at)
+  }
+
+  step_is_sound(sites, past, next)
+}
+
+proof fn adopting_is_sound(sites: [Replica], past: [Replica], next: Replica, sender: Replica) {
+  require is_sound(sites, past), past.has(sender), next.me < sites.size
+  require sites[next.me].promised <= next.promised
+  require sites[next.me].log_ballot <= sender.log_ballot, next.log_ballot == sender.log_ballot
+  require next.committed == max(sites[next.me].committed, sender.committed)
+  require is_spliced(next, sites[next.me], sender)
+  claim is_sound(sites.with_item_at(next.me, next), past + [next])
+
+  spec before = sites[next.me]
+  prove past.has(before)
+  if before.log_ballot < sender.log_ballot {
+    prove every at in 0..before.committed { holds(sender, at, before.log[at]) } by {
+      later_log_has_it(sites, past, before, sender, at)
+    }
+
+    prove before.committed == 0
+      or holds(sender, before.committed - 1, before.log[before.committed - 1])
+    prove has_same_log(sender, next)
+  } else {
+    prove matches(before, sender)
+    prove has_same_log(sender, next) or has_same_log(before, next)
+  }
+
+  prove every at in 0..sender.committed { holds(next, at, sender.log[at]) }
+  prove every at in 0..before.committed { holds(next, at, before.log[at]) }
+  step_is_sound(sites, past, next)
+}
+
+// The receiver keeps the part of its log that's sure to match, and takes the rest from the sender.
+spec fn is_spliced(next: Replica, before: Replica, sender: Replica) -> Bool {
+  kept = if before.log_ballot == sender.log_ballot { before.log.size } else { before.committed }
+  next.log.size == max(kept, sender.log.size) and every at, load in next.log {
+    if at < kept { holds(before, at, load) } else { holds(sender, at, load) }
+  }
+}
