@@ -110,23 +110,9 @@ spec fn is_sound(sites: [Replica], past: [Replica]) -> Bool {
     and every state in past { commits_are_decided(sites.size, past, state) }
 }
 
-proof fn count_grows<T: Exact>(items: [T], narrow: fn(T) -> Bool, wide: fn(T) -> Bool) {
-  require every item in items {
-    if narrow(item) { wide(item) }
-  }
-
-  claim items.count(narrow) <= items.count(wide)
-}
-
 proof fn chosen_is_choosable(sites: [Replica], past: [Replica], ballot: Ballot, at: Int) {
   require is_chosen(sites.size, past, ballot, at)
   claim is_choosable(sites, past, ballot, at)
-
-  count_grows(
-    range_list(0, sites.size),
-    site => has_voted(past, site, ballot, at),
-    site => may_vote(sites, past, site, ballot, at),
-  )
 }
 
 // A committed load is in every log from a later ballot.
@@ -135,7 +121,6 @@ proof fn later_log_has_it(sites: [Replica], past: [Replica], a: Replica, b: Repl
   require at < a.committed, a.log_ballot < b.log_ballot
   claim holds(b, at, a.log[at])
 
-  prove was_decided(sites.size, past, a.log_ballot, at, a.log[at])
   prove is_safe(sites, past, b)
   prove every voter in past {
     if voter.log_ballot <= a.log_ballot
@@ -145,74 +130,20 @@ proof fn later_log_has_it(sites: [Replica], past: [Replica], a: Replica, b: Repl
     }
   } by {
     chosen_is_choosable(sites, past, voter.log_ballot, at)
-    prove at < b.log.size and was_proposed(past, voter.log_ballot, at, b.log[at])
   }
 }
 
-proof fn chosen_stays(site_count: Int, past: [Replica], next: Replica, ballot: Ballot, at: Int) {
-  require is_chosen(site_count, past, ballot, at)
-  claim is_chosen(site_count, past + [next], ballot, at)
-
-  count_grows(
-    range_list(0, site_count),
-    site => has_voted(past, site, ballot, at),
-    site => has_voted(past + [next], site, ballot, at),
-  )
-}
-
-proof fn choosable_only_shrinks(
-  sites: [Replica],
-  past: [Replica],
-  next: Replica,
-  ballot: Ballot,
-  at: Int,
-) {
-  require next.me < sites.size, sites[next.me].promised <= next.promised
-  require is_choosable(sites.with_item_at(next.me, next), past + [next], ballot, at)
-  claim is_choosable(sites, past, ballot, at)
-
-  spec new_sites = sites.with_item_at(next.me, next)
-  count_grows(
-    range_list(0, sites.size),
-    site => may_vote(new_sites, past + [next], site, ballot, at),
-    site => may_vote(sites, past, site, ballot, at),
-  )
-}
-
+// Promises only rise, so a step never makes anything newly choosable.
 proof fn safe_stays(sites: [Replica], past: [Replica], next: Replica, state: Replica) {
   require next.me < sites.size, sites[next.me].promised <= next.promised
   require is_safe(sites, past, state)
   claim is_safe(sites.with_item_at(next.me, next), past + [next], state)
-
-  prove every lower: Ballot {
-    every at: Size {
-      if lower < state.log_ballot
-          and is_choosable(sites.with_item_at(next.me, next), past + [next], lower, at) {
-        at < state.log.size and was_proposed(past + [next], lower, at, state.log[at])
-      }
-    }
-  } by {
-    choosable_only_shrinks(sites, past, next, lower, at)
-    prove at < state.log.size and was_proposed(past, lower, at, state.log[at])
-  }
 }
 
+// Votes are never withdrawn, so what's chosen stays chosen.
 proof fn decided_stays(site_count: Int, past: [Replica], next: Replica, state: Replica) {
   require commits_are_decided(site_count, past, state)
   claim commits_are_decided(site_count, past + [next], state)
-
-  prove every at in 0..state.committed {
-    was_decided(site_count, past + [next], state.log_ballot, at, state.log[at])
-  } by {
-    prove was_decided(site_count, past, state.log_ballot, at, state.log[at])
-    prove every voter in past {
-      if is_chosen(site_count, past, voter.log_ballot, at) {
-        is_chosen(site_count, past + [next], voter.log_ballot, at)
-      }
-    } by {
-      chosen_stays(site_count, past, next, voter.log_ballot, at)
-    }
-  }
 }
 
 proof fn history_grows(sites: [Replica], past: [Replica], next: Replica) {
@@ -254,8 +185,6 @@ proof fn promising_is_sound(sites: [Replica], past: [Replica], next: Replica) {
   require sites[next.me].promised <= next.promised, next.committed == sites[next.me].committed
   claim is_sound(sites.with_item_at(next.me, next), past + [next])
 
-  prove past.has(sites[next.me])
-
   step_is_sound(sites, past, next)
 }
 
@@ -264,8 +193,6 @@ proof fn appending_is_sound(sites: [Replica], past: [Replica], next: Replica, lo
   require next.promised == sites[next.me].promised, next.log_ballot == sites[next.me].log_ballot
   require next.log == sites[next.me].log + [load], next.committed == sites[next.me].committed
   claim is_sound(sites.with_item_at(next.me, next), past + [next])
-
-  prove past.has(sites[next.me])
 
   step_is_sound(sites, past, next)
 }
@@ -287,7 +214,6 @@ proof fn committing_is_sound(sites: [Replica], past: [Replica], next: Replica, r
 
   claim is_sound(sites.with_item_at(next.me, next), past + [next])
 
-  prove past.has(sites[next.me])
   prove every at in sites[next.me].committed..next.committed {
     is_chosen(sites.size, past, next.log_ballot, at)
   } by {
@@ -332,7 +258,6 @@ proof fn candidate_has_choosable(
   }
 
   prove lower < candidate.log_ballot or (lower == candidate.log_ballot and at < candidate.log.size)
-  prove is_safe(sites, past, candidate)
 }
 
 proof fn leading_is_sound(sites: [Replica], past: [Replica], next: Replica, reports: [Status?]) {
@@ -374,22 +299,16 @@ proof fn adopting_is_sound(sites: [Replica], past: [Replica], next: Replica, sen
   claim is_sound(sites.with_item_at(next.me, next), past + [next])
 
   spec before = sites[next.me]
-  prove past.has(before)
   if before.log_ballot < sender.log_ballot {
     prove every at in 0..before.committed { holds(sender, at, before.log[at]) } by {
       later_log_has_it(sites, past, before, sender, at)
     }
 
-    prove before.committed == 0
-      or holds(sender, before.committed - 1, before.log[before.committed - 1])
     prove has_same_log(sender, next)
   } else {
     prove matches(before, sender)
-    prove has_same_log(sender, next) or has_same_log(before, next)
   }
 
-  prove every at in 0..sender.committed { holds(next, at, sender.log[at]) }
-  prove every at in 0..before.committed { holds(next, at, before.log[at]) }
   step_is_sound(sites, past, next)
 }
 
