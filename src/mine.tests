@@ -1,3 +1,7 @@
+import ./election { Advert }
+import ./replica { Ballot, Status }
+import ./site { Beacon }
+
 fn Mine.run(edit self, ticks: Int) -> List<Event> {
   var events = List<Event>()
   for _ in 0..ticks { events.append(@step()) }
@@ -73,4 +77,27 @@ test "a short blackout is a stall, but needs no election" (seed: Int) {
   expect mine.step() == [:stalled(:no_majority)]
   mine.change_links(:heal)
   expect mine.step() == [:resumed(1)]
+}
+
+// Leaves site 2 with a promise to a high ballot, as a candidate that was cut off would.
+fn Mine.strand_promise(edit self) {
+  status = Status { ..@sites[2].replica.status(), promised: Ballot { round: 7, site: 1 } }
+  advert = Advert { reaches_majority: true, stance: :follows(1) }
+  beacon = Beacon { beat: 0, advert, status, known_loads: [0, 0, 0] }
+  _ = @sites[2].receive(Packet { from: 1, to: 2, message: :beacon(beacon) })
+  _ = @settle()
+  expect @sites[2].replica.promised.round == 7
+}
+
+test "a site that returns with a higher promise causes no stall until it's needed" (seed: Int) {
+  var mine = Mine(3, seed)
+  mine.change_links(:only([(0, 1)]))
+  _ = mine.settle()
+  mine.strand_promise()
+
+  mine.change_links(:heal)
+  expect mine.settle().is_empty()
+
+  mine.change_links(:cut([(0, 1)]))
+  expect mine.settle() is [:stalled(:electing), :leads(0, 8), :resumed(_)]
 }

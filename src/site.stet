@@ -103,16 +103,11 @@ fn Site.reports(self) -> List<Status?> {
   reports
 }
 
-// Whether the holder of office needs a new ballot, because too few of its backers can vote under
+// Whether the holder of office needs a new ballot, because too few of its neighbors can vote under
 // this one. A higher promise at a site that it can do without is no reason to pause.
 fn Site.is_outbid(self) -> Bool {
   ballot = @replica.promised
-  voters = @contacts.count(contact => {
-    @fresh(contact) is some(beacon)
-      and beacon.advert.backs(@me)
-      and beacon.status.promised <= ballot
-  })
-
+  voters = @reports().count(report => report is some(status) and status.promised <= ballot)
   ballot.site != @me or not is_majority(voters, @contacts.size)
 }
 
@@ -120,7 +115,7 @@ fn Site.is_outbid(self) -> Bool {
 fn Site.promise_leader(edit self) {
   :follows(leader) = @advert.stance else return
   beacon = @fresh(@contacts[leader]) else panic("a site follows only one that it hears")
-  if beacon.status.promised.site == leader { @replica.promise(beacon.status.promised) }
+  @replica.promise(beacon.status.promised)
 }
 
 fn Site.catch_up(edit self, edit packets: List<Packet>) {

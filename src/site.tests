@@ -71,6 +71,20 @@ test "a leader ignores a higher promise until it needs that site, and then renew
   expect sites[2].committed_labels() == "a b"
 }
 
+test "a leader that's handed a later ballot's log stands again, and keeps that log" {
+  var sites = new_sites(3)
+  run(edit sites, 20, triangle)
+  ballot = Ballot { round: 4, site: 2 }
+  load = Load { origin: 2, number: 0, label: "a" }
+  piece = Piece { ballot, start: 0, loads: [load], committed: 0 }
+  _ = sites[0].receive(Packet { from: 2, to: 0, message: :log(piece) })
+  expect leaders(sites).is_empty()
+
+  run(edit sites, 20, triangle)
+  expect leaders(sites) == [0] and sites[0].replica.promised.round == 5
+  expect sites[1].committed_labels() == "a"
+}
+
 test "a late beacon doesn't keep its sender alive" {
   var sites = new_sites(2)
   [late] = sites[1].tick() else panic("a new site sends only its beacon")
