@@ -21,3 +21,18 @@ SPEC.md is a short brief. These are the readings that the program takes.
 4. A committed load is never lost, changed or moved, and no two sites disagree about one.
 5. No load is committed twice, and none is made up.
 6. Once the links settle, every load whose site has some path to the leader is committed.
+
+## Other rules
+- A site counts a neighbor as gone after more than 5 ticks without a new beacon. So a short outage
+  is a stall but needs no election, and a leader that's cut off steps down a few ticks late.
+- Loads from one site are committed in the order they were entered. Two loads with the same label
+  are two loads.
+- The leader sends its log only over direct links. A site that's further away gets its loads
+  committed, but its own log stays stale until it has a link to a leader, or is elected.
+- A site that's left with a promise to a failed candidate gets the log, but can't vote. If the leader
+  comes to need that vote, it stays in office and leads again in a new round, after a short stall.
+- A run starts in a stall, since nobody has been elected yet.
+- A plan's actions take effect before the rest of their tick, in the order they're written.
+- A run ends 60 ticks, plus 3 for each site, after the plan's last line.
+- A site's name is one word with no `-`. Spaces in a label are collapsed to one, and names and labels
+  with control characters are refused.
