@@ -21,6 +21,10 @@ pub fn Advert.nominates(self, site: Int) -> Bool { @stance is :nominates(pick) a
 
 pub fn Advert.backs(self, site: Int) -> Bool { @follows(site) or @nominates(site) }
 
+pub spec fn is_heard_in_office(site: Int, heard: [Advert?]) -> Bool {
+  heard.get(site) is some(some(advert)) and advert.stance is :follows(leader) and leader == site
+}
+
 // Works out what the site `me` advertises next.
 pub fn next_advert(me: SiteId, heard: [Advert?]) -> Advert {
   require me < heard.size
@@ -29,6 +33,21 @@ pub fn next_advert(me: SiteId, heard: [Advert?]) -> Advert {
 
   // A site that can't hear a majority neither takes office nor keeps it.
   claim if result.follows(me) { result.reaches_majority }
+
+  // Office is won only by a majority of nominations, and kept only with a majority's backing.
+  spec was_in_office = is_heard_in_office(me, heard)
+  spec nominations = heard.count(slot => slot is some(advert) and advert.nominates(me))
+  spec backers = heard.count(slot => slot is some(advert) and advert.backs(me))
+  claim if result.follows(me) and not was_in_office { 2 * nominations > heard.size }
+  claim if result.follows(me) { 2 * backers > heard.size }
+
+  // A site follows only one that it hears in office. If it hears one, it follows somebody.
+  claim if result.stance is :follows(leader) and leader != me { is_heard_in_office(leader, heard) }
+  spec hears_leader = any site in 0..heard.size { site != me and is_heard_in_office(site, heard) }
+  claim if hears_leader { result.stance is :follows(_) }
+
+  // If it hears none, a majority of nominations wins office.
+  claim if not hears_leader and 2 * nominations > heard.size { result.follows(me) }
 
   // Only a site that says it can reach a majority is nominated.
   claim if result.stance is :nominates(pick) {
@@ -39,17 +58,20 @@ pub fn next_advert(me: SiteId, heard: [Advert?]) -> Advert {
     }
   }
 
+  // No such site is passed over for a later one, or for none.
+  claim every site, slot in heard {
+    if slot is some(advert) and (if site == me { result } else { advert }).reaches_majority {
+      result.stance is :follows(_) or (result.stance is :nominates(pick) and pick <= site)
+    }
+  }
+
   // Whatever the others say, a site stays with its leader while it hears that leader in office.
   claim if heard[me] is some(own) and own.stance is :follows(leader) and leader != me {
     if heard.get(leader) is some(some(advert)) and advert.follows(leader) { result.follows(leader) }
   }
 
-  // Whatever the others say, a leader stays in office while it hears a majority follow it.
-  claim if heard[me] is some(own) and own.follows(me) {
-    if 2 * heard.count(slot => slot is some(advert) and advert.follows(me)) > heard.size {
-      result.follows(me)
-    }
-  }
+  // Whatever the others say, a leader stays in office while it hears a majority back it.
+  claim if was_in_office and 2 * backers > heard.size { result.follows(me) }
 
   Advert { reaches_majority: hears_majority(heard), stance: next_stance(me, heard) }
 }
