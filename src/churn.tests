@@ -110,6 +110,7 @@ fn Trial.churn(edit self, edit rng: Rng, kept: [Link]) -> List<Event> {
 // Leaves the links alone, and checks rules 1 and 6. Returns the leader.
 fn Trial.settle(edit self) -> Size? {
   _ = @run(mine.settling_ticks(@site_count))
+  expect @mine.is_settled()
   expect @run(20).is_empty()
 
   in_office = @mine.sites.filter(site => site.holds_office()).map(site => site.me)

@@ -3,6 +3,7 @@
 import ./loads { Load }
 import ./network { LinkChange, Network }
 import ./quorum { SiteId, is_majority }
+import ./settled
 import ./site { Packet, Site }
 
 pub type StallReason = no_majority | electing
@@ -58,6 +59,12 @@ pub fn Mine.working_leader(self) -> SiteId? {
     leader.is_leading()
       and is_majority(@sites.count(voter => @supports(voter, leader)), @sites.size)
   })
+}
+
+// Whether the election is over, and any winner has begun to work.
+pub fn Mine.is_settled(self) -> Bool {
+  settled.is_election_over(@sites.map(site => site.advert), @network)
+    and @sites.find_where(site => site.holds_office()) == @working_leader()
 }
 
 fn Mine.supports(self, voter: Site, leader: Site) -> Bool {

@@ -101,3 +101,14 @@ test "a site that returns with a higher promise causes no stall until it's neede
   mine.change_links(:cut([(0, 1)]))
   expect mine.settle() is [:stalled(:electing), :leads(0, 8), :resumed(_)]
 }
+
+test "a mine hasn't settled while it has a majority but no working leader" (seed: Int) {
+  var mine = Mine(3, seed)
+  while mine.working_leader() is none {
+    expect not mine.is_settled()
+    _ = mine.step()
+  }
+
+  _ = mine.settle()
+  expect mine.is_settled()
+}

@@ -18,11 +18,17 @@ pub type LinkChange =
   | heal
 
 pub type Network {
-  site_count: Size,
+  pub readonly site_count: Size,
   is_up: List<List<Bool>>,
   in_flight: Deque<List<Packet>>,  // The packets that arrive at each of the next ticks.
   rng: random.Rng,
 }
+  claim @is_up.size == @site_count, every row in @is_up { row.size == @site_count }
+
+  // A link works both ways or not at all.
+  claim every a in 0..@site_count {
+    every b in 0..@site_count { @is_up[a][b] == @is_up[b][a] }
+  }
 
 // Every link starts out working. The seed chooses the delays.
 pub fn Network.new(site_count: Size, seed: Int) -> Network {
@@ -58,9 +64,24 @@ fn Network.set(edit self, links: [Link], is_up: Bool) {
 }
 
 // A site always reaches itself.
-pub fn Network.reaches(self, from: SiteId, to: SiteId) -> Bool { from == to or @is_up[from][to] }
+pub spec fn Network.is_linked(self, from: Int, to: Int) -> Bool {
+  from == to or (0 <= from < @site_count and 0 <= to < @site_count and @is_up[from][to])
+}
+
+pub fn Network.reaches(self, from: SiteId, to: SiteId) -> Bool {
+  claim result == @is_linked(from, to)
+
+  from == to or @is_up[from][to]
+}
+
+pub spec fn Network.has_majority(self, from: Int) -> Bool {
+  2 * range_list(0, @site_count).count(to => @is_linked(from, to)) > @site_count
+}
 
 pub fn Network.reaches_majority(self, from: SiteId) -> Bool {
+  require from < @site_count
+  claim result == @has_majority(from)
+
   var reached = 0
   for to in 0..@site_count {
     if @reaches(from, to) { reached += 1 }

@@ -19,6 +19,8 @@ pub fn play(plan: Plan, seed: Int, print: fn(Str)) {
   }
 
   run_until(world.now + mine.settling_ticks(names.size), edit world, names, print)
+  if not world.is_settled() { panic("the mine should have settled by tick {world.now}") }
+
   print("")
   print_summary(plan, world, print)
 }
