@@ -95,9 +95,9 @@ fn Trial.check_event(edit self, event: Event) {
 }
 
 // Most maps last less than an election does, so that elections are cut off at every stage.
-fn Trial.churn(edit self, edit rng: Rng, kept: [Link]) -> List<Event> {
+fn Trial.churn(edit self, edit rng: Rng, kept: [Link], maps: Int = 20) -> List<Event> {
   var events = List<Event>()
-  for _ in 0..20 {
+  for _ in 0..maps {
     percent_up = rng.between(20, 80)
     @set_links(all_pairs(@site_count).filter(link => kept.has(link) or rng.below(100) < percent_up))
     @enter(rng.below(@site_count))
@@ -199,4 +199,29 @@ test "four sites settle after a change from any link map to any other" {
       _ = after.settle()
     }
   }
+}
+
+// The hub has a bare majority, and all the other sites hang from its last neighbor in one chain.
+fn hub_with_tail(order: [Size]) -> List<Link> {
+  List.filled_by(order.size - 1, at => {
+    link_between(order[at + 1], order[if at < order.size / 2 { 0 } else { at }])
+  })
+}
+
+type LargeSiteCount = Int where 8 <= it <= 16
+
+test "a larger mine settles in time, even if its loads then have a long way to go" (
+  site_count: LargeSiteCount,
+  seed: Int,
+) {
+  set_time_limit(120s)
+  var trial = Trial(site_count, seed), rng = random.stream(seed, 1)
+  _ = trial.churn(edit rng, [], maps: 4)
+
+  var order = List.filled_by(site_count, site => Size(site))
+  rng.shuffle(edit order)
+  trial.set_links(hub_with_tail(order))
+  for site in order { trial.enter(site) }
+  expect trial.settle() == order[0]
+  expect trial.committed.size == trial.entered.size
 }

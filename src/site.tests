@@ -1,4 +1,6 @@
 import random
+import ./mine
+import ./network
 import ./replica { Ballot }
 
 fn new_sites(count: Size) -> List<Site> { List.filled_by(count, me => Site(me, count)) }
@@ -99,6 +101,41 @@ test "a late beacon doesn't keep its sender alive" {
   expect sites[0].advert.reaches_majority
   _ = sites[0].tick()
   expect not sites[0].advert.reaches_majority
+}
+
+// Every packet takes as long as the network ever lets one, which its random delays never all do.
+fn run_slowly(edit sites: List<Site>, ticks: Int, is_linked: fn(Int, Int) -> Bool) {
+  var in_flight = Deque.of(List.filled(network.max_delay, List<Packet>()))
+  for _ in 0..ticks {
+    var sent = List<Packet>()
+    for packet in in_flight.pop_front() else [] {
+      if sites[packet.to].receive(packet) is some(reply) { sent.push(reply) }
+    }
+
+    for edit site in sites { sent.append(site.tick()) }
+    sent.retain(packet => is_linked(min(packet.from, packet.to), max(packet.from, packet.to)))
+    in_flight.push_back(sent)
+  }
+}
+
+test "on the slowest radios, a run is long enough for a stale winner and the longest chain" {
+  set_time_limit(120s)
+  count = each(3, 4, 9, 20, 61)
+  hub = count - 1
+  var sites = new_sites(count)
+  sites[0].enter_load("old")
+  run_slowly(edit sites, 30, (low, high) => low == 0 and high <= count / 2)
+  expect sites[0].committed_labels() == "old"
+
+  // The hub has a bare majority. The other sites form a chain from there down to site 0.
+  first_spoke = hub - count / 2
+  sites[0].enter_load("far")
+  run_slowly(edit sites, mine.settling_ticks(count), (low, high) => {
+    if low < first_spoke { high == low + 1 } else { high == hub }
+  })
+
+  expect sites.count(site => site.holds_office()) == 1
+  expect sites[leaders(sites)[0]].committed_labels() == "old far"
 }
 
 type SiteCount = Int where 2 <= it <= 5
