@@ -130,8 +130,17 @@ pub fn votes_for(report: Status?, ballot: Ballot, position: Int) -> Bool {
     and position < status.version.size
 }
 
+pub spec fn Piece.is_cut_from(self, sender: Replica) -> Bool {
+  @ballot == sender.log_ballot
+    and @committed == sender.committed
+    and @start <= sender.log.size
+    and @loads == sender.log[@start..]
+}
+
 // What a site with this status lacks of this log, or none if this log has nothing to offer it.
 pub fn Replica.piece_for(self, peer: Status) -> Piece? {
+  claim if result is some(piece) { piece.is_cut_from(self) }
+
   if peer.version > @version() { return none }
   if peer.version == @version() and peer.committed >= @committed { return none }
 
@@ -140,9 +149,27 @@ pub fn Replica.piece_for(self, peer: Status) -> Piece? {
   Piece { ballot: @log_ballot, start, loads: @log[start..], committed: @committed }
 }
 
+// The receiver keeps the part of its log that's sure to match, and takes the rest from the piece.
+pub spec fn is_adoption(before: Replica, after: Replica, piece: Piece) -> Bool {
+  kept = if before.log_ballot == piece.ballot { before.log.size } else { before.committed }
+  after.me == before.me
+    and before.log_ballot <= piece.ballot
+    and after.log_ballot == piece.ballot
+    and after.promised
+      == (if piece.ballot > before.promised { piece.ballot } else { before.promised })
+    and after.committed == max(before.committed, piece.committed)
+    and piece.start <= kept
+    and after.log.size == max(kept, piece.start + piece.loads.size)
+    and every at, load in after.log {
+      load == if at < kept { before.log[at] } else { piece.loads[at - piece.start] }
+    }
+}
+
 // Takes in a piece of another site's log, unless it's from an older ballot or would leave a gap.
 // Pieces may come late, twice or out of order.
 pub fn Replica.adopt(edit self, piece: Piece) {
+  claim self == old self or is_adoption(old self, self, piece)
+
   matching = if piece.ballot == @log_ballot { @log.size } else { @committed }
   if piece.ballot < @log_ballot or piece.start > matching { return }
 

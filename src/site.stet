@@ -3,6 +3,8 @@
 //
 // Nothing is acknowledged or remembered for a retry. Each tick, a site sends whatever its
 // neighbors' latest beacons show that they lack, so any packet may be lost, repeated or late.
+part proofs/site
+
 import ./election { Advert }
 import ./loads { Inbox, Load }
 import ./quorum { SiteId, is_majority }
@@ -37,9 +39,50 @@ pub type Site {
   beat: Size = 0,
   logged: List<Size> = [],  // While this site leads, how many loads its log has from each origin.
 }
+  claim @me < @contacts.size and @replica.me == @me
+
+pub spec fn Site.site_count(self) -> Int { @contacts.size }
+
+// The latest beacon that came from the peer, however long ago.
+pub spec fn Site.last_beacon(self, peer: Int) -> Beacon? {
+  if peer != @me and @contacts.get(peer) is some(some(last)) { last.beacon } else { none }
+}
+
+// A site says nothing but the truth about itself.
+pub spec fn Site.may_send(self, packet: Packet) -> Bool {
+  packet.from == @me and match packet.message {
+    :beacon(beacon) => beacon.status == @replica.status() and beacon.advert == @advert
+    :log(piece) => piece.is_cut_from(@replica)
+    :fetch(_) | :loads(_) => true
+  }
+}
+
+// Whether a majority, counting this site, has reported a status that passes the test.
+pub spec fn Site.has_majority_report(self, test: fn(Status?) -> Bool) -> Bool {
+  2 * range_list(0, @contacts.size).count(peer => peer == @me or test(@last_beacon(peer)?.status))
+    > @contacts.size
+}
+
+// All that a tick may do to the replica, which was `before`. It may raise its promise. It may start
+// to lead, if a majority clears it to. Only a leader adds loads, or commits those that have votes.
+pub spec fn Site.is_fair_turn(self, before: Replica) -> Bool {
+  ballot = @replica.promised
+  before.promised <= ballot
+    and before.log.is_prefix_of(@replica.log)
+    and before.committed <= @replica.committed
+    and (@replica.is_leading()
+      or (@replica.version() == before.version() and @replica.committed == before.committed))
+    and (@replica.log_ballot == before.log_ballot
+      or @has_majority_report(report => replica.clears_to_lead(report, ballot, before.version())))
+    and every at in before.committed..@replica.committed {
+      @has_majority_report(report => replica.votes_for(report, ballot, at))
+    }
+}
 
 pub fn Site.new(me: SiteId, site_count: Size) -> Site {
   require me < site_count
+  claim result.me == me, result.site_count() == site_count, result.replica == Replica(me)
+  claim every peer: Int { result.last_beacon(peer) is none }
 
   Site {
     me,
@@ -57,6 +100,17 @@ pub fn Site.enter_load(edit self, label: Str) { @inbox.enter(@me, label) }
 
 // Returns the reply, if the packet calls for one.
 pub fn Site.receive(edit self, take packet: Packet) -> Packet? {
+  claim @me == old @me, @site_count() == old @site_count(), @advert == old @advert
+  claim if result is some(reply) { @may_send(reply) and reply.message is :log(_) }
+  claim @replica == old @replica
+    or (packet.message is :log(piece) and replica.is_adoption(old @replica, @replica, piece))
+  claim every peer: Int {
+    @last_beacon(peer) == (old self).last_beacon(peer)
+      or (peer == packet.from
+        and packet.message is :beacon(beacon)
+        and @last_beacon(peer) == beacon)
+  }
+
   match take packet.message {
     :beacon(beacon) => @hear(packet.from, beacon)
     :fetch(status) => return @packet(packet.from, :log(try @replica.piece_for(status)))
@@ -68,6 +122,11 @@ pub fn Site.receive(edit self, take packet: Packet) -> Packet? {
 }
 
 pub fn Site.tick(edit self) -> List<Packet> {
+  claim @me == old @me, @site_count() == old @site_count()
+  claim every peer: Int { @last_beacon(peer) == (old self).last_beacon(peer) }
+  claim every packet in result { @may_send(packet) }
+  claim @is_fair_turn(old @replica)
+
   @beat += 1
   @hear(@me, @beacon())
   was_in_office = @holds_office()
@@ -98,6 +157,11 @@ fn Site.fresh(self, contact: Contact?) -> read Beacon? {
 
 // The status of each site that's heard, with this site's own as it is now.
 fn Site.reports(self) -> List<Status?> {
+  claim result.size == @contacts.size, result[@me] == @replica.status()
+  claim every peer, report in result {
+    peer == @me or report is none or report == @last_beacon(peer)?.status
+  }
+
   var reports = @contacts.map(contact => @fresh(contact)?.status)
   reports[@me] = @replica.status()
   reports
@@ -119,7 +183,22 @@ fn Site.promise_leader(edit self) {
 }
 
 fn Site.catch_up(edit self, edit packets: List<Packet>) {
+  claim identical(self, Site { ..old self, replica: @replica, logged: @logged })
+  claim every packet in packets {
+    (old packets).has(packet) or (packet.from == @me and packet.message is :fetch(_))
+  }
+
+  claim @replica.promised == old @replica.promised,
+    @replica.log == old @replica.log,
+    @replica.committed == old @replica.committed
+  claim @is_fair_turn(old @replica)
+
   reports = @reports()
+  proof count_reports(
+    self,
+    reports,
+    report => replica.clears_to_lead(report, @replica.promised, @replica.version()),
+  )
   if @replica.best_source(reports) is some(source) {
     packets.push(@packet(source, :fetch(@replica.status())))
   } else if @replica.try_to_lead(reports) {
@@ -128,15 +207,30 @@ fn Site.catch_up(edit self, edit packets: List<Packet>) {
 }
 
 fn Site.lead(edit self) {
+  require @replica.is_leading()
+  claim identical(self, Site { ..old self, replica: @replica, logged: @logged })
+  claim @replica.promised == old @replica.promised, @replica.log_ballot == old @replica.log_ballot
+  claim @is_fair_turn(old @replica)
+
   for load in take @inbox.beyond(@logged) {
+    invariant (old @replica.log).is_prefix_of(@replica.log)
+
     @logged[load.origin] += 1
     @replica.append(load)
   }
 
-  @replica.count_votes(@reports())
+  reports = @reports()
+  @replica.count_votes(reports)
+  prove every at in old @replica.committed..@replica.committed {
+    @has_majority_report(report => replica.votes_for(report, @replica.promised, at))
+  } by {
+    count_reports(self, reports, report => replica.votes_for(report, @replica.log_ballot, at))
+  }
 }
 
 fn Site.broadcast(self, edit packets: List<Packet>) {
+  claim every packet in packets { (old packets).has(packet) or @may_send(packet) }
+
   own = @beacon()
   for peer, contact in @contacts {
     if peer == @me { continue }

@@ -197,14 +197,6 @@ proof fn appending_is_sound(sites: [Replica], past: [Replica], next: Replica, lo
   step_is_sound(sites, past, next)
 }
 
-proof fn count_by_index<T: Exact>(items: [T], by_item: fn(T) -> Bool, by_index: fn(Int) -> Bool) {
-  require every at, item in items {
-    if by_item(item) { by_index(at) }
-  }
-
-  claim items.count(by_item) <= range_list(0, items.size).count(by_index)
-}
-
 proof fn committing_is_sound(sites: [Replica], past: [Replica], next: Replica, reports: [Status?]) {
   require is_sound(sites, past), are_genuine(reports, sites.size, past), next.me < sites.size
   require has_same_log(sites[next.me], next), next.promised == sites[next.me].promised
@@ -217,7 +209,7 @@ proof fn committing_is_sound(sites: [Replica], past: [Replica], next: Replica, r
   prove every at in sites[next.me].committed..next.committed {
     is_chosen(sites.size, past, next.log_ballot, at)
   } by {
-    count_by_index(
+    quorum.count_by_index(
       reports,
       report => replica.votes_for(report, next.log_ballot, at),
       site => has_voted(past, site, next.log_ballot, at),
@@ -272,7 +264,7 @@ proof fn leading_is_sound(sites: [Replica], past: [Replica], next: Replica, repo
 
   spec candidate = sites[next.me]
   prove past.has(candidate)
-  count_by_index(
+  quorum.count_by_index(
     reports,
     report => replica.clears_to_lead(report, next.promised, candidate.version()),
     site => has_cleared(past, site, candidate),
