@@ -70,7 +70,7 @@ fn Trial.run(edit self, ticks: Int) -> List<Event> {
       events.push(event)
     }
 
-    for site in @mine.sites {
+    for site in @mine.sites() {
       for at, load in site.replica.committed_loads() { expect load.label == @committed[at] }
     }
   }
@@ -87,8 +87,8 @@ fn Trial.check_event(edit self, event: Event) {
 
   // A winner that has already been overtaken can't know what its successor has committed.
   if event is :leads(winner, _) {
-    replica = @mine.sites[winner].replica
-    if @mine.sites.all(site => site.replica.log_ballot <= replica.log_ballot) {
+    replica = @mine.sites()[winner].replica
+    if @mine.sites().all(site => site.replica.log_ballot <= replica.log_ballot) {
       expect replica.log.first_items(@committed.size).map(load => load.label) == @committed
     }
   }
@@ -113,8 +113,8 @@ fn Trial.settle(edit self) -> Size? {
   expect @mine.is_settled()
   expect @run(20).is_empty()
 
-  in_office = @mine.sites.filter(site => site.holds_office()).map(site => site.me)
-  if not @mine.sites.any(site => @has_majority(site.me)) {
+  in_office = @mine.sites().filter(site => site.holds_office()).map(site => site.me)
+  if not @mine.sites().any(site => @has_majority(site.me)) {
     expect in_office.is_empty() and @mine.stall?.reason == :no_majority
     return none
   }
@@ -124,7 +124,7 @@ fn Trial.settle(edit self) -> Size? {
 
   connected = @sites_with_path_to(leader)
   expect @entered.all(load => @committed.has(load.label) or not connected.has(load.site))
-  for site in @mine.sites {
+  for site in @mine.sites() {
     if @is_linked(site.me, leader) { expect site.replica.committed == @committed.size }
   }
 
@@ -164,8 +164,8 @@ test "while a leader keeps a bare majority, nothing that the other links do dist
   trial.set_links(all_pairs(site_count).filter(((a, b)) => a == hub or b == hub))
   leader = trial.settle() else panic("the hub has a majority")
 
-  ballot = trial.mine.sites[leader].replica.promised
-  voters = trial.mine.sites.filter(site => {
+  ballot = trial.mine.sites()[leader].replica.promised
+  voters = trial.mine.sites().filter(site => {
     trial.is_linked(site.me, leader) and site.replica.promised == ballot
   })
 

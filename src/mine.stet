@@ -1,5 +1,6 @@
 // The whole mine: every site on one network, and an observer that sees what no single site can.
 // The observer only reports, and never influences a site.
+import ./cluster { Cluster }
 import ./loads { Load }
 import ./network { LinkChange, Network }
 import ./quorum { SiteId, is_majority }
@@ -20,19 +21,22 @@ pub type Event =
 pub data Stall { since: Size, reason: StallReason }
 
 pub type Mine {
-  pub readonly sites: List<Site>,
+  pub readonly cluster: Cluster,
   pub readonly now: Size = 0,
   pub readonly committed: List<Load> = [],
   pub readonly stall: Stall? = none,
   network: Network,
 }
+  // The network holds only packets that a site has sent.
+  claim every packet: Packet {
+    if @network.carries(packet) { @cluster.sent.has(packet) }
+  }
 
 pub fn Mine.new(site_count: Size, seed: Int) -> Mine {
-  Mine {
-    sites: List.filled_by(site_count, me => Site(me, site_count)),
-    network: Network(site_count, seed),
-  }
+  Mine { cluster: Cluster(site_count), network: Network(site_count, seed) }
 }
+
+pub fn Mine.sites(self) -> [Site] { @cluster.sites }
 
 // How long after the last change the mine is sure to be quiet. That allows for a few elections in a
 // row, and for a load that has to pass through every site.
@@ -40,13 +44,13 @@ pub fn settling_ticks(site_count: Size) -> Int { 60 + network.max_delay * site_c
 
 pub fn Mine.change_links(edit self, change: LinkChange) { @network.change(change) }
 
-pub fn Mine.enter_load(edit self, site: SiteId, label: Str) { @sites[site].enter_load(label) }
+pub fn Mine.enter_load(edit self, site: SiteId, label: Str) { @cluster.enter_load(site, label) }
 
 // Runs one tick, and returns what happened in it.
 pub fn Mine.step(edit self) -> List<Event> {
   var events = List<Event>()
   for packet in take @network.advance() { @deliver(packet, edit events) }
-  for me in 0..@sites.size { @tick_site(me, edit events) }
+  for me in 0..@sites().size { @tick_site(me, edit events) }
   @note_stall(edit events)
   @note_commits(edit events)
   @now += 1
@@ -55,16 +59,16 @@ pub fn Mine.step(edit self) -> List<Event> {
 
 // The site that could commit a load now. A site that merely believes that it leads doesn't count.
 pub fn Mine.working_leader(self) -> SiteId? {
-  @sites.find_where(leader => {
+  @sites().find_where(leader => {
     leader.is_leading()
-      and is_majority(@sites.count(voter => @supports(voter, leader)), @sites.size)
+      and is_majority(@sites().count(voter => @supports(voter, leader)), @sites().size)
   })
 }
 
 // Whether the election is over, and any winner has begun to work.
 pub fn Mine.is_settled(self) -> Bool {
-  settled.is_election_over(@sites.map(site => site.advert), @network)
-    and @sites.find_where(site => site.holds_office()) == @working_leader()
+  settled.is_election_over(@sites().map(site => site.advert), @network)
+    and @sites().find_where(site => site.holds_office()) == @working_leader()
 }
 
 fn Mine.supports(self, voter: Site, leader: Site) -> Bool {
@@ -74,22 +78,26 @@ fn Mine.supports(self, voter: Site, leader: Site) -> Bool {
 }
 
 fn Mine.deliver(edit self, take packet: Packet, edit events: List<Event>) {
-  source = packet.from
-  edit site = @sites[packet.to]
-  had = site.replica.version()
-  if site.receive(packet) is some(reply) { @network.send(reply) }
+  proved require @cluster.sent.has(packet)
+  claim (old @cluster.sent).is_prefix_of(@cluster.sent)
 
+  source = packet.from
+  me = packet.to
+  had = @sites()[me].replica.version()
+  if @cluster.deliver(packet) is some(reply) { @network.send(reply) }
+
+  site = @sites()[me]
   if site.holds_office() and site.replica.is_candidate() and site.replica.version() != had {
     events.push(:fetched(site.me, source, site.replica.log.size))
   }
 }
 
 fn Mine.tick_site(edit self, me: SiteId, edit events: List<Event>) {
-  edit site = @sites[me]
-  was_in_office = site.holds_office()
-  had = site.replica.version()
-  for packet in take site.tick() { @network.send(packet) }
+  was_in_office = @sites()[me].holds_office()
+  had = @sites()[me].replica.version()
+  for packet in take @cluster.tick(me) { @network.send(packet) }
 
+  site = @sites()[me]
   if site.holds_office() != was_in_office {
     events.push(if was_in_office { :resigned(me) } else { :elected(me, had.size) })
   }
@@ -105,7 +113,7 @@ fn Mine.note_stall(edit self, edit events: List<Event>) {
     return
   }
 
-  can_elect = @sites.any(site => @network.reaches_majority(site.me))
+  can_elect = @sites().any(site => @network.reaches_majority(site.me))
   reason = if can_elect { StallReason.electing } else { :no_majority }
   if @stall?.reason != reason {
     @stall = Stall { since: @stall?.since else @now, reason }
@@ -114,7 +122,7 @@ fn Mine.note_stall(edit self, edit events: List<Event>) {
 }
 
 fn Mine.note_commits(edit self, edit events: List<Event>) {
-  for site in @sites {
+  for site in @cluster.sites {
     for position in @committed.size..site.replica.committed {
       load = site.replica.log[position]
       @committed.push(load)

@@ -8,7 +8,7 @@ fn Mine.run(edit self, ticks: Int) -> List<Event> {
   events
 }
 
-fn Mine.settle(edit self) -> List<Event> { @run(settling_ticks(@sites.size)) }
+fn Mine.settle(edit self) -> List<Event> { @run(settling_ticks(@sites().size)) }
 
 fn Mine.labels(self) -> Text { @committed.map(load => load.label).join(" ") }
 
@@ -79,14 +79,15 @@ test "a short blackout is a stall, but needs no election" (seed: Int) {
   expect mine.step() == [:resumed(1)]
 }
 
-// Leaves site 2 with a promise to a high ballot, as a candidate that was cut off would.
+// Leaves site 2 with a promise to a high ballot, as a candidate that was cut off would. The beacon
+// is forged, which the command's own code is proved never to do.
 fn Mine.strand_promise(edit self) {
-  status = Status { ..@sites[2].replica.status(), promised: Ballot { round: 7, site: 1 } }
+  status = Status { ..@sites()[2].replica.status(), promised: Ballot { round: 7, site: 1 } }
   advert = Advert { reaches_majority: true, stance: :follows(1) }
   beacon = Beacon { beat: 0, advert, status, known_loads: [0, 0, 0] }
-  _ = @sites[2].receive(Packet { from: 1, to: 2, message: :beacon(beacon) })
+  _ = @cluster.deliver(Packet { from: 1, to: 2, message: :beacon(beacon) })
   _ = @settle()
-  expect @sites[2].replica.promised.round == 7
+  expect @sites()[2].replica.promised.round == 7
 }
 
 test "a site that returns with a higher promise causes no stall until it's needed" (seed: Int) {

@@ -32,6 +32,8 @@ pub type Network {
 
 // Every link starts out working. The seed chooses the delays.
 pub fn Network.new(site_count: Size, seed: Int) -> Network {
+  claim every packet: Packet { not result.carries(packet) }
+
   Network {
     site_count,
     is_up: all_links(site_count, true),
@@ -45,6 +47,8 @@ fn all_links(site_count: Size, is_up: Bool) -> List<List<Bool>> {
 }
 
 pub fn Network.change(edit self, change: LinkChange) {
+  claim identical(self, Network { ..old self, is_up: @is_up })
+
   match change {
     :cut(links) => @set(links, false)
     :join(links) => @set(links, true)
@@ -90,8 +94,16 @@ pub fn Network.reaches_majority(self, from: SiteId) -> Bool {
   is_majority(reached, @site_count)
 }
 
+pub spec fn Network.carries(self, packet: Packet) -> Bool {
+  any slot in @in_flight.items() { slot.has(packet) }
+}
+
 // A packet is lost if its link is down when it's sent, or when it would arrive.
 pub fn Network.send(edit self, take packet: Packet) {
+  claim every other: Packet {
+    if @carries(other) { other == packet or (old self).carries(other) }
+  }
+
   if not @reaches(packet.from, packet.to) { return }
   wait = @rng.below(max_delay)
   @in_flight[wait].push(packet)
@@ -99,6 +111,12 @@ pub fn Network.send(edit self, take packet: Packet) {
 
 // Moves on by one tick, and returns the packets that arrive.
 pub fn Network.advance(edit self) -> List<Packet> {
+  // The network makes nothing up.
+  claim every packet in result { (old self).carries(packet) }
+  claim every packet: Packet {
+    if @carries(packet) { (old self).carries(packet) }
+  }
+
   var arriving = @in_flight.pop_front() else panic("there's a slot for each delay")
   @in_flight.push_back([])
   arriving.retain(packet => @reaches(packet.from, packet.to))

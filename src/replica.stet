@@ -180,3 +180,13 @@ pub fn Replica.adopt(edit self, piece: Piece) {
   if already_held < piece.loads.size { @log.extend(piece.loads[already_held..]) }
   @committed = max(@committed, piece.committed)
 }
+
+// The states that a replica passes through in one tick: once it has promised, once it has started
+// to lead, once it has added loads, and once it has committed.
+pub spec fn stages(before: Replica, after: Replica) -> [Replica] {
+  if after.promised < before.promised or after.log.size < before.log.size { return [after] }
+
+  promised = Replica { ..before, promised: after.promised }
+  led = Replica { ..promised, log_ballot: after.log_ballot }
+  [promised, led, Replica { ..led, log: after.log }, after]
+}

@@ -80,7 +80,7 @@ fn print_summary(plan: Plan, world: Mine, print: fn(Str)) {
     print("leader: none since tick {stall.since}, {describe_stall(stall.reason)}")
   }
 
-  known = world.sites.map(site => "{names[site.me]} {site.replica.committed}").join(", ")
+  known = world.sites().map(site => "{names[site.me]} {site.replica.committed}").join(", ")
   print("committed: {counted(world.committed.size, "load")} (known at {known})")
 
   // Each site's loads are committed in order, so those that wait are its last ones.

@@ -1,9 +1,9 @@
-// The invariant of a Cluster, and why each step keeps it.
+// The invariant of the replicas, and why each step keeps it, whoever takes it and whenever.
 //
 // A position is *chosen* under a ballot once a majority has voted for it, and *choosable* while
 // that could still happen. The heart of the proof is `is_safe`: a log already holds whatever is
 // choosable under a lower ballot than its own.
-part of agreement
+part of cluster
 
 spec fn is_no_better(a: Replica, b: Replica) -> Bool {
   a.log_ballot < b.log_ballot or (a.log_ballot == b.log_ballot and a.log.size <= b.log.size)
@@ -188,33 +188,23 @@ proof fn promising_is_sound(sites: [Replica], past: [Replica], next: Replica) {
   step_is_sound(sites, past, next)
 }
 
-proof fn appending_is_sound(sites: [Replica], past: [Replica], next: Replica, load: Load) {
+proof fn appending_is_sound(sites: [Replica], past: [Replica], next: Replica) {
   require is_sound(sites, past), next.me < sites.size, next.log_ballot.site == next.me
   require next.promised == sites[next.me].promised, next.log_ballot == sites[next.me].log_ballot
-  require next.log == sites[next.me].log + [load], next.committed == sites[next.me].committed
+  require sites[next.me].log.is_prefix_of(next.log), next.committed == sites[next.me].committed
   claim is_sound(sites.with_item_at(next.me, next), past + [next])
 
   step_is_sound(sites, past, next)
 }
 
-proof fn committing_is_sound(sites: [Replica], past: [Replica], next: Replica, reports: [Status?]) {
-  require is_sound(sites, past), are_genuine(reports, sites.size, past), next.me < sites.size
+proof fn committing_is_sound(sites: [Replica], past: [Replica], next: Replica) {
+  require is_sound(sites, past), next.me < sites.size
   require has_same_log(sites[next.me], next), next.promised == sites[next.me].promised
   require every at in sites[next.me].committed..next.committed {
-    2 * reports.count(report => replica.votes_for(report, next.log_ballot, at)) > reports.size
+    is_chosen(sites.size, past, next.log_ballot, at)
   }
 
   claim is_sound(sites.with_item_at(next.me, next), past + [next])
-
-  prove every at in sites[next.me].committed..next.committed {
-    is_chosen(sites.size, past, next.log_ballot, at)
-  } by {
-    quorum.count_by_index(
-      reports,
-      report => replica.votes_for(report, next.log_ballot, at),
-      site => has_voted(past, site, next.log_ballot, at),
-    )
-  }
 
   step_is_sound(sites, past, next)
 }
@@ -252,23 +242,17 @@ proof fn candidate_has_choosable(
   prove lower < candidate.log_ballot or (lower == candidate.log_ballot and at < candidate.log.size)
 }
 
-proof fn leading_is_sound(sites: [Replica], past: [Replica], next: Replica, reports: [Status?]) {
-  require is_sound(sites, past), are_genuine(reports, sites.size, past), next.me < sites.size
+proof fn leading_is_sound(sites: [Replica], past: [Replica], next: Replica) {
+  require is_sound(sites, past), next.me < sites.size
   require sites[next.me].is_candidate(), next.promised == sites[next.me].promised
   require next.log_ballot == next.promised
   require next.log == sites[next.me].log, next.committed == sites[next.me].committed
-  require 2 * reports.count(
-    report => replica.clears_to_lead(report, next.promised, sites[next.me].version())
-  ) > reports.size
+  require 2 * range_list(0, sites.size).count(site => has_cleared(past, site, sites[next.me]))
+    > sites.size
   claim is_sound(sites.with_item_at(next.me, next), past + [next])
 
   spec candidate = sites[next.me]
   prove past.has(candidate)
-  quorum.count_by_index(
-    reports,
-    report => replica.clears_to_lead(report, next.promised, candidate.version()),
-    site => has_cleared(past, site, candidate),
-  )
   prove every lower: Ballot {
     every at: Size {
       if lower < next.log_ballot and is_choosable(sites, past, lower, at) {

@@ -1,0 +1,97 @@
+// All the sites together, with no network. The mine keeps its sites here, so what's proved of a
+// Cluster is true of the code that the command runs.
+//
+// Any site may tick at any time, and may be handed any packet that was ever sent. That covers every
+// way in which packets can be lost, repeated, delayed or reordered.
+part proofs/agreement, proofs/cluster
+
+import ./loads { Load }
+import ./quorum { SiteId }
+import ./replica { Ballot, Piece, Replica, Status }
+import ./site { Packet, Site }
+
+pub type Cluster {
+  pub readonly sites: List<Site>,
+  pub readonly past: ProofOnly<List<Replica>>,  // Every state that any replica has been in.
+  pub readonly sent: ProofOnly<List<Packet>> = proof_only([]),
+}
+  claim every me, site in @sites { site.me == me and site.site_count() == @sites.size }
+  claim is_sound(replicas_of(@sites), @past)
+  claim every packet in @sent { is_genuine(packet, @past) }
+  claim every site in @sites { has_heard_truth(site, @past) }
+
+  // The past has each replica as it is now, and forgets nothing.
+  claim every site in @sites { @past.has(site.replica) }
+  claim every method { (old @past).is_prefix_of(@past) }
+
+// Rule 4. No two sites ever hold different committed loads at the same position, even at different
+// times.
+pub proof fn committed_loads_agree(cluster: Cluster, a: Replica, b: Replica, at: Size) {
+  require cluster.past.has(a), cluster.past.has(b), at < a.committed, at < b.committed
+  claim a.log[at] == b.log[at]
+
+  spec replicas = replicas_of(cluster.sites)
+  if a.log_ballot < b.log_ballot { later_log_has_it(replicas, cluster.past, a, b, at) }
+  if b.log_ballot < a.log_ballot { later_log_has_it(replicas, cluster.past, b, a, at) }
+}
+
+// Rule 2. A leader, which is the only kind of site that can add a load, holds every load that was
+// committed under its ballot or an earlier one, each in its place.
+pub proof fn leader_has_committed_loads(cluster: Cluster, site: SiteId, other: Replica, at: Size) {
+  require site < cluster.sites.size, cluster.sites[site].replica.is_leading()
+
+  spec leader = cluster.sites[site].replica
+
+  require cluster.past.has(other), other.log_ballot <= leader.log_ballot, at < other.committed
+
+  claim at < leader.log.size and leader.log[at] == other.log[at]
+
+  if other.log_ballot < leader.log_ballot {
+    later_log_has_it(replicas_of(cluster.sites), cluster.past, other, leader, at)
+  }
+}
+
+pub fn Cluster.new(site_count: Size) -> Cluster {
+  claim result.sites.size == site_count
+
+  sites = List.filled_by(site_count, me => Site(me, site_count))
+  proof start_is_sound(replicas_of(sites))
+  Cluster { sites, past: proof_only(replicas_of(sites)) }
+}
+
+pub fn Cluster.enter_load(edit self, me: SiteId, label: Str) {
+  claim @sent == old @sent, @sites.size == old @sites.size
+
+  @sites[me].enter_load(label)
+  prove replicas_of(@sites) == replicas_of(old @sites)
+}
+
+pub fn Cluster.tick(edit self, me: SiteId) -> List<Packet> {
+  require me < @sites.size
+  claim @sent == old @sent + result, @sites.size == old @sites.size
+
+  spec before = @sites[me].replica
+  packets = @sites[me].tick()
+  proof turn_is_sound(replicas_of(old @sites), @past, @sites[me])
+  prove replicas_of(@sites) == replicas_of(old @sites).with_item_at(me, @sites[me].replica)
+  @past = proof_only(@past + replica.stages(before, @sites[me].replica))
+  @sent = proof_only(@sent + packets)
+  packets
+}
+
+// Hands the packet to its receiver, and returns any reply.
+pub fn Cluster.deliver(edit self, take packet: Packet) -> Packet? {
+  proved require @sent.has(packet)
+  claim @sent == if result is some(reply) { old @sent + [reply] } else { old @sent }
+  claim @sites.size == old @sites.size
+
+  me = packet.to
+  spec message = packet.message
+  reply = @sites[me].receive(packet)
+  spec next = @sites[me].replica
+  proof if message is :log(piece) { piece_is_sound(replicas_of(old @sites), @past, next, piece) }
+  prove replicas_of(@sites) == replicas_of(old @sites).with_item_at(me, next)
+  @past = proof_only(if next == (old @sites)[me].replica { @past } else { @past + [next] })
+  @sent = proof_only(if reply is some(answer) { @sent + [answer] } else { @sent })
+  reply
+}
