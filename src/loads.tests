@@ -1,7 +1,7 @@
 test "an inbox takes each origin's loads once and in order" {
   var pit = Inbox(2), port = Inbox(2)
-  pit.enter(0, "ore")
-  pit.enter(0, "ore")
+  _ = pit.enter(0, "ore")
+  _ = pit.enter(0, "ore")
   [first, second] = pit.beyond(port.counts()) else panic("the port lacks two loads")
 
   port.add(second)
@@ -14,8 +14,8 @@ test "an inbox takes each origin's loads once and in order" {
 
 test "only the loads that a log lacks are offered to it, even if it has some that are new here" {
   var inbox = Inbox(2)
-  inbox.enter(0, "a")
-  inbox.enter(0, "b")
+  _ = inbox.enter(0, "a")
+  _ = inbox.enter(0, "b")
   log = [Load { origin: 0, number: 0, label: "a" }, Load { origin: 1, number: 0, label: "c" }]
   expect inbox.beyond(count_by_origin(log, 2)).map(load => load.label) == ["b"]
 }

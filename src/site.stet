@@ -96,7 +96,7 @@ pub fn Site.holds_office(self) -> Bool { @advert.follows(@me) }
 
 pub fn Site.is_leading(self) -> Bool { @holds_office() and @replica.is_leading() }
 
-pub fn Site.enter_load(edit self, label: Str) { @inbox.enter(@me, label) }
+pub fn Site.enter_load(edit self, label: Str) { _ = @inbox.enter(@me, label) }
 
 // Returns the reply, if the packet calls for one.
 pub fn Site.receive(edit self, take packet: Packet) -> Packet? {
