@@ -12,6 +12,7 @@ import ./site { Packet, Site }
 
 pub type Cluster {
   pub readonly sites: List<Site>,
+  pub readonly entered: List<Load> = [],        // The sites can't see this.
   pub readonly past: ProofOnly<List<Replica>>,  // Every state that any replica has been in.
   pub readonly sent: ProofOnly<List<Packet>> = proof_only([]),
 }
@@ -19,6 +20,28 @@ pub type Cluster {
   claim is_sound(replicas_of(@sites), @past)
   claim every packet in @sent { is_genuine(packet, @past) }
   claim every site in @sites { has_heard_truth(site, @past) }
+
+  // A site numbers the loads that are entered there, and keeps them. There are no others.
+  claim loads.is_in_order(@entered)
+  claim every load in @entered {
+    load.origin < @sites.size and @sites[load.origin].inbox.has(load)
+  }
+  claim every site in @sites {
+    site.inbox.count(site.me) == loads.count_from(site.me, @entered)
+  }
+  claim every site in @sites {
+    every load: Load {
+      if site.inbox.has(load) { @entered.has(load) }
+    }
+  }
+  claim every packet in @sent {
+    if packet.message is :loads(offered) { are_among(offered, @entered) }
+  }
+
+  // Rule 5. Every log has only loads that were entered, each once, and each site's in order.
+  claim every state in @past {
+    are_among(state.log, @entered) and loads.is_in_order(state.log)
+  }
 
   // The past has each replica as it is now, and forgets nothing.
   claim every site in @sites { @past.has(site.replica) }
@@ -51,8 +74,31 @@ pub proof fn leader_has_committed_loads(cluster: Cluster, site: SiteId, other: R
   }
 }
 
+// Rule 5, spelled out. No log has a load twice, or has two from one site the wrong way round.
+pub proof fn loads_are_logged_once_and_in_order(
+  cluster: Cluster,
+  state: Replica,
+  first: Size,
+  second: Size,
+) {
+  require cluster.past.has(state), first < second < state.log.size
+  claim state.log[first] != state.log[second]
+  claim every i, a in cluster.entered {
+    every j, b in cluster.entered {
+      if a == state.log[first] and b == state.log[second] and a.origin == b.origin { i < j }
+    }
+  }
+
+  loads.numbers_rise(state.log)
+  loads.numbers_rise(cluster.entered)
+}
+
+pub spec fn are_among(some_loads: [Load], all_loads: [Load]) -> Bool {
+  every load in some_loads { all_loads.has(load) }
+}
+
 pub fn Cluster.new(site_count: Size) -> Cluster {
-  claim result.sites.size == site_count
+  claim result.sites.size == site_count, result.entered.is_empty()
 
   sites = List.filled_by(site_count, me => Site(me, site_count))
   proof start_is_sound(replicas_of(sites))
@@ -61,14 +107,18 @@ pub fn Cluster.new(site_count: Size) -> Cluster {
 
 pub fn Cluster.enter_load(edit self, me: SiteId, label: Str) {
   claim @sent == old @sent, @sites.size == old @sites.size
+  claim @entered.size == old @entered.size + 1, (old @entered).is_prefix_of(@entered)
+  claim @entered.last() is some(load) and load.origin == me and load.label == label
 
-  @sites[me].enter_load(label)
+  load = @sites[me].enter_load(label)
+  proof loads.next_is_in_order(@entered, load)
+  @entered.push(load)
   prove replicas_of(@sites) == replicas_of(old @sites)
 }
 
 pub fn Cluster.tick(edit self, me: SiteId) -> List<Packet> {
   require me < @sites.size
-  claim @sent == old @sent + result, @sites.size == old @sites.size
+  claim @sent == old @sent + result, @sites.size == old @sites.size, @entered == old @entered
 
   spec before = @sites[me].replica
   packets = @sites[me].tick()
@@ -81,12 +131,14 @@ pub fn Cluster.tick(edit self, me: SiteId) -> List<Packet> {
 
 // Hands the packet to its receiver, and returns any reply.
 pub fn Cluster.deliver(edit self, take packet: Packet) -> Packet? {
+  require packet.to < @sites.size
   proved require @sent.has(packet)
   claim @sent == if result is some(reply) { old @sent + [reply] } else { old @sent }
-  claim @sites.size == old @sites.size
+  claim @sites.size == old @sites.size, @entered == old @entered
 
   me = packet.to
   spec message = packet.message
+  proof loads.numbers_rise(@entered)
   reply = @sites[me].receive(packet)
   spec next = @sites[me].replica
   proof if message is :log(piece) { piece_is_sound(replicas_of(old @sites), @past, next, piece) }

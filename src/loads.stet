@@ -13,6 +13,7 @@ pub spec fn count_from(origin: Int, loads: [Load]) -> Int {
 
 // Each origin's loads are numbered 0, 1, 2 and so on, with no gap and no repeat.
 pub spec fn is_in_order(loads: [Load]) -> Bool {
+  opaque
   every at, load in loads { load.number == count_from(load.origin, loads[..at]) }
 }
 
@@ -22,6 +23,7 @@ pub spec fn are_counts_of(counts: [Size], loads: [Load]) -> Bool {
 
 // Each origin's loads are numbered from its count on, with no gap and no repeat.
 pub spec fn continues(counts: [Size], loads: [Load]) -> Bool {
+  opaque
   every at, load in loads {
     load.origin < counts.size
       and load.number == counts[load.origin] + count_from(load.origin, loads[..at])
@@ -56,6 +58,7 @@ pub fn Inbox.enter(edit self, origin: SiteId, label: Str) -> Load {
   claim result.origin == origin, result.number == (old self).count(origin), result.label == label
   claim @site_count() == (old self).site_count()
   claim every other: Load { @has(other) == ((old self).has(other) or other == result) }
+  claim @count(origin) == (old self).count(origin) + 1
 
   load = Load { origin, number: @by_origin[origin].size, label }
   @add(load)
@@ -68,6 +71,10 @@ pub fn Inbox.add(edit self, take load: Load) {
   claim @site_count() == (old self).site_count()
   claim every other: Load {
     @has(other) == ((old self).has(other) or (other == load and is_next))
+  }
+
+  claim every origin: Int {
+    @count(origin) == (old self).count(origin) + Int(origin == load.origin and is_next)
   }
 
   edit known = @by_origin[load.origin]

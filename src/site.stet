@@ -34,12 +34,15 @@ pub type Site {
   pub readonly me: SiteId,
   pub readonly advert: Advert = Advert {},
   pub readonly replica: Replica,
-  inbox: Inbox,
+  pub readonly inbox: Inbox,
   contacts: List<Contact?>,
   beat: Size = 0,
-  logged: List<Size> = [],  // While this site leads, how many loads its log has from each origin.
+  logged: List<Size> = [],  // How many loads the log has from each origin.
 }
-  claim @me < @contacts.size and @replica.me == @me
+  claim @me < @contacts.size and @replica.me == @me and @inbox.site_count() == @contacts.size
+  claim if @replica.is_leading() {
+    @logged.size == @contacts.size and loads.are_counts_of(@logged, @replica.log)
+  }
 
 pub spec fn Site.site_count(self) -> Int { @contacts.size }
 
@@ -53,7 +56,8 @@ pub spec fn Site.may_send(self, packet: Packet) -> Bool {
   packet.from == @me and match packet.message {
     :beacon(beacon) => beacon.status == @replica.status() and beacon.advert == @advert
     :log(piece) => piece.is_cut_from(@replica)
-    :fetch(_) | :loads(_) => true
+    :loads(offered) => every load in offered { @inbox.has(load) }
+    :fetch(_) => true
   }
 }
 
@@ -79,10 +83,17 @@ pub spec fn Site.is_fair_turn(self, before: Replica) -> Bool {
     }
 }
 
+// Whether the loads that were added to this log are from the inbox, and are each origin's next.
+pub spec fn Site.has_added_in_order(self, before: [Load]) -> Bool {
+  (every at in before.size..@replica.log.size { @inbox.has(@replica.log[at]) })
+    and if loads.is_in_order(before) { loads.is_in_order(@replica.log) }
+}
+
 pub fn Site.new(me: SiteId, site_count: Size) -> Site {
   require me < site_count
   claim result.me == me, result.site_count() == site_count, result.replica == Replica(me)
   claim every peer: Int { result.last_beacon(peer) is none }
+  claim every origin: Int { result.inbox.count(origin) == 0 }
 
   Site {
     me,
@@ -96,10 +107,20 @@ pub fn Site.holds_office(self) -> Bool { @advert.follows(@me) }
 
 pub fn Site.is_leading(self) -> Bool { @holds_office() and @replica.is_leading() }
 
-pub fn Site.enter_load(edit self, label: Str) { _ = @inbox.enter(@me, label) }
+pub fn Site.enter_load(edit self, label: Str) -> Load { @inbox.enter(@me, label) }
+
+// Every log under a site's own ballot came from that site, so none can be better than its own.
+pub spec fn Site.is_plausible(self, message: Message) -> Bool {
+  if message is :log(piece) and piece.ballot.round > 0 and piece.ballot.site == @me {
+    piece.ballot < @replica.log_ballot
+      or (piece.ballot == @replica.log_ballot
+        and piece.start + piece.loads.size <= @replica.log.size)
+  }
+}
 
 // Returns the reply, if the packet calls for one.
 pub fn Site.receive(edit self, take packet: Packet) -> Packet? {
+  proved require @is_plausible(packet.message)
   claim @me == old @me, @site_count() == old @site_count(), @advert == old @advert
   claim if result is some(reply) { @may_send(reply) and reply.message is :log(_) }
   claim @replica == old @replica
@@ -110,6 +131,18 @@ pub fn Site.receive(edit self, take packet: Packet) -> Packet? {
         and packet.message is :beacon(beacon)
         and @last_beacon(peer) == beacon)
   }
+
+  // The inbox loses nothing, and gains only what it's offered.
+  claim every load: Load {
+    if @inbox.has(load) != (old @inbox).has(load) {
+      @inbox.has(load) and packet.message is :loads(offered) and offered.has(load)
+    }
+  }
+
+  claim @inbox.count(@me) == (old @inbox).count(@me)
+    or (packet.message is :loads(offered) and any load in offered {
+      load.origin == @me and load.number == (old @inbox).count(@me)
+    })
 
   match take packet.message {
     :beacon(beacon) => @hear(packet.from, beacon)
@@ -126,6 +159,7 @@ pub fn Site.tick(edit self) -> List<Packet> {
   claim every peer: Int { @last_beacon(peer) == (old self).last_beacon(peer) }
   claim every packet in result { @may_send(packet) }
   claim @is_fair_turn(old @replica)
+  claim @inbox == old @inbox, @has_added_in_order(old @replica.log)
 
   @beat += 1
   @hear(@me, @beacon())
@@ -210,10 +244,14 @@ fn Site.lead(edit self) {
   require @replica.is_leading()
   claim identical(self, Site { ..old self, replica: @replica, logged: @logged })
   claim @replica.promised == old @replica.promised, @replica.log_ballot == old @replica.log_ballot
-  claim @is_fair_turn(old @replica)
+  claim @is_fair_turn(old @replica), @has_added_in_order(old @replica.log)
 
-  for load in take @inbox.beyond(@logged) {
-    invariant (old @replica.log).is_prefix_of(@replica.log)
+  lacking = @inbox.beyond(@logged)
+  spec added = lacking
+  proof loads.stays_in_order(@replica.log, @logged, lacking)
+  for done, load in take lacking {
+    invariant @replica.log == old @replica.log + added[..done]
+    invariant @logged.size == @contacts.size and loads.are_counts_of(@logged, @replica.log)
 
     @logged[load.origin] += 1
     @replica.append(load)

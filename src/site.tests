@@ -29,7 +29,7 @@ const triangle: List<(Int, Int)> = [(0, 1), (0, 2), (1, 2)]
 
 test "three sites elect one leader, and all commit a load that's entered at a follower" {
   var sites = new_sites(3)
-  sites[2].enter_load("a")
+  _ = sites[2].enter_load("a")
   run(edit sites, 20, triangle)
   expect leaders(sites) == [0]
   expect sites.all(site => site.committed_labels() == "a")
@@ -37,16 +37,16 @@ test "three sites elect one leader, and all commit a load that's entered at a fo
 
 test "a lone site is its own majority" {
   var sites = new_sites(1)
-  sites[0].enter_load("a")
+  _ = sites[0].enter_load("a")
   run(edit sites, 5, [])
   expect sites[0].committed_labels() == "a"
 }
 
 test "the only site with a majority wins with an empty log, and puts the committed loads first" {
   var sites = new_sites(5)
-  sites[0].enter_load("old")
+  _ = sites[0].enter_load("old")
   run(edit sites, 20, triangle)
-  sites[4].enter_load("new")
+  _ = sites[4].enter_load("new")
   expect sites[4].replica.log.is_empty()
 
   run(edit sites, 30, [(2, 4), (3, 4)])
@@ -58,12 +58,12 @@ test "a leader ignores a higher promise until it needs that site, and then renew
   var sites = new_sites(3)
   run(edit sites, 20, [(0, 1)])
   sites[2].replica.promise(Ballot { round: 7, site: 2 })
-  sites[2].enter_load("a")
+  _ = sites[2].enter_load("a")
   run(edit sites, 20, triangle)
   expect leaders(sites) == [0] and sites[0].replica.promised.round == 1
   expect sites[2].committed_labels() == "a"
 
-  sites[2].enter_load("b")
+  _ = sites[2].enter_load("b")
   for _ in 0..20 {
     run(edit sites, 1, [(0, 2)])
     expect sites[0].holds_office()
@@ -123,13 +123,13 @@ test "on the slowest radios, a run is long enough for a stale winner and the lon
   count = each(3, 4, 9, 20, 61)
   hub = count - 1
   var sites = new_sites(count)
-  sites[0].enter_load("old")
+  _ = sites[0].enter_load("old")
   run_slowly(edit sites, 30, (low, high) => low == 0 and high <= count / 2)
   expect sites[0].committed_labels() == "old"
 
   // The hub has a bare majority. The other sites form a chain from there down to site 0.
   first_spoke = hub - count / 2
-  sites[0].enter_load("far")
+  _ = sites[0].enter_load("far")
   run_slowly(edit sites, mine.settling_ticks(count), (low, high) => {
     if low < first_spoke { high == low + 1 } else { high == hub }
   })
@@ -155,7 +155,7 @@ test "sites agree on what's committed, whatever happens to their packets" (
     }
 
     me = rng.below(count)
-    if rng.below(20) == 0 { sites[me].enter_load("load {step}") }
+    if rng.below(20) == 0 { _ = sites[me].enter_load("load {step}") }
 
     var arriving = sites[me].tick()
     sent.extend(arriving)

@@ -81,7 +81,7 @@ spec fn matches(a: Replica, b: Replica) -> Bool {
 
 // No log is ahead of the leader that it came from.
 spec fn trails_its_leader(sites: [Replica], state: Replica) -> Bool {
-  state.log.size == 0
+  (state.log_ballot.round == 0 and state.log.size == 0)
     or (state.log_ballot.site < sites.size and is_no_better(state, sites[state.log_ballot.site]))
 }
 
@@ -272,6 +272,7 @@ proof fn adopting_is_sound(sites: [Replica], past: [Replica], next: Replica, sen
   require sites[next.me].log_ballot <= sender.log_ballot, next.log_ballot == sender.log_ballot
   require next.committed == max(sites[next.me].committed, sender.committed)
   require is_spliced(next, sites[next.me], sender)
+  claim next.log == sites[next.me].log or next.log == sender.log
   claim is_sound(sites.with_item_at(next.me, next), past + [next])
 
   spec before = sites[next.me]

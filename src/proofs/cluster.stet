@@ -34,6 +34,7 @@ proof fn piece_is_sound(sites: [Replica], past: [Replica], next: Replica, piece:
   require any sender in past { piece.is_cut_from(sender) }
   require next == sites[next.me] or replica.is_adoption(sites[next.me], next, piece)
   claim next == sites[next.me] or is_sound(sites.with_item_at(next.me, next), past + [next])
+  claim any state in past { state.log == next.log }
 
   if next != sites[next.me]
       and past.first_where(sender => piece.is_cut_from(sender)) is some(sender) {

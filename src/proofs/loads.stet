@@ -16,3 +16,52 @@ proof fn run_continues(counts: [Size], earlier: [Load], origin: Int, run: [Load]
 
   prove every at in 0..earlier.size { (earlier + run)[..at] == earlier[..at] }
 }
+
+pub proof fn stays_in_order(log: [Load], counts: [Size], added: [Load]) {
+  require are_counts_of(counts, log), continues(counts, added)
+  claim if is_in_order(log) { is_in_order(log + added) }
+
+  prove every at in 0..log.size { (log + added)[..at] == log[..at] }
+  prove every at, load in added {
+    count_from(load.origin, (log + added)[..log.size + at]) == load.number
+  } by {
+    prove (log + added)[..log.size + at] == log + added[..at]
+  }
+}
+
+pub proof fn next_is_in_order(earlier: [Load], next: Load) {
+  require is_in_order(earlier), next.number == count_from(next.origin, earlier)
+  claim is_in_order(earlier + [next])
+
+  prove every at in 0..=earlier.size { (earlier + [next])[..at] == earlier[..at] }
+}
+
+// An origin's loads stand in the order of their numbers, which are below its count.
+pub proof fn numbers_rise(log: [Load]) {
+  require is_in_order(log)
+  claim every load in log { load.number < count_from(load.origin, log) }
+  claim every later, b in log {
+    every earlier in 0..later {
+      log[earlier].origin != b.origin or log[earlier].number < b.number
+    }
+  }
+
+  prove every at, load in log { load.number < count_from(load.origin, log) } by {
+    counts_past(log, at, log.size)
+  }
+
+  prove every later, b in log {
+    every earlier in 0..later {
+      log[earlier].origin != b.origin or log[earlier].number < b.number
+    }
+  } by {
+    counts_past(log, earlier, later)
+  }
+}
+
+proof fn counts_past(log: [Load], at: Int, end: Int) {
+  require 0 <= at < end <= log.size
+  claim count_from(log[at].origin, log[..at]) < count_from(log[at].origin, log[..end])
+
+  prove log[..end] == log[..at] + [log[at]] + log[at + 1..end]
+}
