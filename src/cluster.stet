@@ -35,12 +35,12 @@ pub type Cluster {
     }
   }
   claim every packet in @sent {
-    if packet.message is :loads(offered) { are_among(offered, @entered) }
+    if packet.message is :loads(offered) { loads.are_among(offered, @entered) }
   }
 
   // Rule 5. Every log has only loads that were entered, each once, and each site's in order.
   claim every state in @past {
-    are_among(state.log, @entered) and loads.is_in_order(state.log)
+    loads.are_among(state.log, @entered) and loads.is_in_order(state.log)
   }
 
   // The past has each replica as it is now, and forgets nothing.
@@ -91,10 +91,6 @@ pub proof fn loads_are_logged_once_and_in_order(
 
   loads.numbers_rise(state.log)
   loads.numbers_rise(cluster.entered)
-}
-
-pub spec fn are_among(some_loads: [Load], all_loads: [Load]) -> Bool {
-  every load in some_loads { all_loads.has(load) }
 }
 
 pub fn Cluster.new(site_count: Size) -> Cluster {

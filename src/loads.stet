@@ -17,6 +17,10 @@ pub spec fn is_in_order(loads: [Load]) -> Bool {
   every at, load in loads { load.number == count_from(load.origin, loads[..at]) }
 }
 
+pub spec fn are_among(some_loads: [Load], all_loads: [Load]) -> Bool {
+  every load in some_loads { all_loads.has(load) }
+}
+
 pub spec fn are_counts_of(counts: [Size], loads: [Load]) -> Bool {
   every origin, count in counts { count == count_from(origin, loads) }
 }
@@ -110,6 +114,20 @@ pub fn Inbox.beyond(self, counts: [Size]) -> List<Load> {
   }
 
   lacking
+}
+
+// The loads that were entered but aren't in the log, in the order that they were entered.
+pub fn missing_from(log: [Load], entered: [Load], site_count: Size) -> List<Load> {
+  proved require is_in_order(log), is_in_order(entered), are_among(log, entered)
+  proved require every load in entered { load.origin < site_count }
+  claim result == entered.filter(load => not log.has(load))
+
+  counts = count_by_origin(log, site_count)
+  prove every load in entered { log.has(load) == (load.number < counts[load.origin]) } by {
+    count_says_which(log, entered, load)
+  }
+
+  entered.filter(load => load.number >= counts[load.origin])
 }
 
 // How many loads the log has from each origin.

@@ -36,6 +36,30 @@ test "the summary has a stall that never ended, and the loads that still wait" w
   })
 }
 
+test "the loads that wait are listed as they were entered, even with the same label"
+    with scenarios {
+  with_tool(() => {
+    input = """
+      sites a b c d e
+      0 load e ore
+      0 load d ore
+      40 only a-b a-c d-e
+      40 load e ore
+      41 load d slag
+      42 load b ore
+      43 load e rock
+      """
+
+    expect run_command("", input: input).stdout.ends_with("""
+      committed: 3 loads (known at a 3, b 3, c 3, d 2, e 2)
+      waiting at e: ore
+      waiting at d: slag
+      waiting at e: rock
+
+      """)
+  })
+}
+
 fn refusal(message: Str) -> CommandResult {
   CommandResult { exit_code: 2, stderr: "leader: {message}\n" }
 }

@@ -1,9 +1,12 @@
 // The whole mine: every site on one network, and an observer that sees what no single site can.
 // The observer only reports, and never influences a site.
+part proofs/mine
+
 import ./cluster { Cluster }
 import ./loads { Load }
 import ./network { LinkChange, Network }
 import ./quorum { SiteId, is_majority }
+import ./replica { Replica }
 import ./settled
 import ./site { Packet, Site }
 
@@ -32,6 +35,15 @@ pub type Mine {
     if @network.carries(packet) { @cluster.sent.has(packet) }
   }
 
+  // What's reported as committed was committed at some site, and is never taken back.
+  claim @committed.is_empty() or any state in @cluster.past { has_committed(state, @committed) }
+  claim every method { (old @committed).is_prefix_of(@committed) }
+  claim every method except [enter_load] { @cluster.entered == old @cluster.entered }
+
+spec fn has_committed(state: Replica, reported: [Load]) -> Bool {
+  reported.size <= state.committed and reported.is_prefix_of(state.log)
+}
+
 pub fn Mine.new(site_count: Size, seed: Int) -> Mine {
   Mine { cluster: Cluster(site_count), network: Network(site_count, seed) }
 }
@@ -44,10 +56,19 @@ pub fn settling_ticks(site_count: Size) -> Int { 60 + network.max_delay * site_c
 
 pub fn Mine.change_links(edit self, change: LinkChange) { @network.change(change) }
 
-pub fn Mine.enter_load(edit self, site: SiteId, label: Str) { @cluster.enter_load(site, label) }
+pub fn Mine.enter_load(edit self, site: SiteId, label: Str) {
+  spec entered = old @cluster.entered
+  claim @cluster.entered.size == entered.size + 1, entered.is_prefix_of(@cluster.entered)
+  claim @cluster.entered.last() is some(load) and load.origin == site and load.label == label
+
+  @cluster.enter_load(site, label)
+}
 
 // Runs one tick, and returns what happened in it.
 pub fn Mine.step(edit self) -> List<Event> {
+  // Each load that any site knows to be committed has been reported, in the same place.
+  claim every site in @sites() { site.replica.committed_loads().is_prefix_of(@committed) }
+
   var events = List<Event>()
   for packet in take @network.advance() { @deliver(packet, edit events) }
   for me in 0..@sites().size { @tick_site(me, edit events) }
@@ -55,6 +76,23 @@ pub fn Mine.step(edit self) -> List<Event> {
   @note_commits(edit events)
   @now += 1
   events
+}
+
+// The loads that have been entered but not committed.
+pub fn Mine.waiting(self) -> List<Load> {
+  claim result == @cluster.entered.filter(load => not @committed.has(load))
+
+  proof committed_is_in_order(self)
+  loads.missing_from(@committed, @cluster.entered, @sites().size)
+}
+
+// Rule 5, for the loads that are reported.
+pub proof fn committed_is_in_order(mine: Mine) {
+  claim loads.is_in_order(mine.committed), loads.are_among(mine.committed, mine.cluster.entered)
+
+  if mine.cluster.past.first_where(state => has_committed(state, mine.committed)) is some(state) {
+    loads.start_is_in_order(mine.committed, state.log)
+  }
 }
 
 // The site that could commit a load now. A site that merely believes that it leads doesn't count.
@@ -122,7 +160,17 @@ fn Mine.note_stall(edit self, edit events: List<Event>) {
 }
 
 fn Mine.note_commits(edit self, edit events: List<Event>) {
-  for site in @cluster.sites {
+  claim every site in @sites() { site.replica.committed_loads().is_prefix_of(@committed) }
+
+  for done, site in @cluster.sites {
+    invariant @committed.is_empty()
+      or any state in @cluster.past { has_committed(state, @committed) }
+    invariant (old @committed).is_prefix_of(@committed)
+    invariant every at in 0..done {
+      @cluster.sites[at].replica.committed_loads().is_prefix_of(@committed)
+    }
+
+    proof agrees_with_reported(@cluster, site.replica, @committed)
     for position in @committed.size..site.replica.committed {
       load = site.replica.log[position]
       @committed.push(load)

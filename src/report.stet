@@ -1,5 +1,4 @@
 // Plays a plan on a mine, and puts what happens into words.
-import ./loads
 import ./mine { Event, Mine, StallReason }
 import ./network { Link }
 import ./plan { Action, Plan }
@@ -22,7 +21,7 @@ pub fn play(plan: Plan, seed: Int, print: fn(Str)) {
   if not world.is_settled() { panic("the mine should have settled by tick {world.now}") }
 
   print("")
-  print_summary(plan, world, print)
+  print_summary(world, names, print)
 }
 
 fn run_until(end: Int, edit world: Mine, names: [Text], print: fn(Str)) {
@@ -73,8 +72,7 @@ fn counted(count: Int, noun: Str) -> Text {
   if count == 1 { "1 {noun}" } else { "{count} {noun}s" }
 }
 
-fn print_summary(plan: Plan, world: Mine, print: fn(Str)) {
-  names = plan.names
+fn print_summary(world: Mine, names: [Text], print: fn(Str)) {
   if world.working_leader() is some(leader) { print("leader: {names[leader]}") }
   if world.stall is some(stall) {
     print("leader: none since tick {stall.since}, {describe_stall(stall.reason)}")
@@ -82,15 +80,5 @@ fn print_summary(plan: Plan, world: Mine, print: fn(Str)) {
 
   known = world.sites().map(site => "{names[site.me]} {site.replica.committed}").join(", ")
   print("committed: {counted(world.committed.size, "load")} (known at {known})")
-
-  // Each site's loads are committed in order, so those that wait are its last ones.
-  var unmatched = loads.count_by_origin(world.committed, names.size)
-  for step in plan.steps {
-    :load(site, label) = step.action else continue
-    if unmatched[site] > 0 {
-      unmatched[site] -= 1
-    } else {
-      print("waiting at {names[site]}: {label}")
-    }
-  }
+  for load in world.waiting() { print("waiting at {names[load.origin]}: {load.label}") }
 }

@@ -65,3 +65,34 @@ proof fn counts_past(log: [Load], at: Int, end: Int) {
 
   prove log[..end] == log[..at] + [log[at]] + log[at + 1..end]
 }
+
+// Every number below an origin's count is taken.
+pub proof fn has_number(log: [Load], origin: Int, number: Int) {
+  require is_in_order(log), 0 <= number < count_from(origin, log)
+  claim any load in log { load.origin == origin and load.number == number }
+  decreases log.size
+
+  spec earlier = log[..log.size - 1]
+  prove log == earlier + [log[log.size - 1]]
+  if number < count_from(origin, earlier) {
+    start_is_in_order(earlier, log)
+    has_number(earlier, origin, number)
+  }
+}
+
+pub proof fn start_is_in_order(start: [Load], log: [Load]) {
+  require is_in_order(log), start.is_prefix_of(log)
+  claim is_in_order(start)
+
+  prove every at in 0..start.size { start[..at] == log[..at] }
+}
+
+// So an origin's count is enough to say which of its loads a log has.
+pub proof fn count_says_which(log: [Load], entered: [Load], load: Load) {
+  require is_in_order(log), is_in_order(entered), are_among(log, entered), entered.has(load)
+  claim log.has(load) == (load.number < count_from(load.origin, log))
+
+  numbers_rise(log)
+  numbers_rise(entered)
+  if load.number < count_from(load.origin, log) { has_number(log, load.origin, load.number) }
+}
