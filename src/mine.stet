@@ -30,6 +30,8 @@ pub type Mine {
   pub readonly stall: Stall? = none,
   network: Network,
 }
+  claim @network.site_count == @cluster.sites.size
+
   // The network holds only packets that a site has sent.
   claim every packet: Packet {
     if @network.carries(packet) { @cluster.sent.has(packet) }
@@ -103,10 +105,42 @@ pub fn Mine.working_leader(self) -> SiteId? {
   })
 }
 
-// Whether the election is over, and any winner has begun to work.
+// Whether nothing is left to happen: the election is over, the loads have spread, and any winner is
+// working, has committed all that it knows of, and has told its neighbors.
 pub fn Mine.is_settled(self) -> Bool {
-  settled.is_election_over(@sites().map(site => site.advert), @network)
-    and @sites().find_where(site => site.holds_office()) == @working_leader()
+  // Rule 1. If some site can reach a majority, then such a site leads, and no other holds office.
+  claim if result and any site in @sites() { @network.has_majority(site.me) } {
+    any leader in @sites() {
+      leader.is_leading()
+        and @network.has_majority(leader.me)
+        and every other in @sites() { other.me == leader.me or not other.holds_office() }
+    }
+  }
+
+  // Rule 6. Every load whose site has a path to the leader is committed.
+  claim every path: List<SiteId> {
+    if result and @network.is_path(path) and @sites()[path[path.size - 1]].holds_office() {
+      every load in @cluster.entered { load.origin != path[0] or @committed.has(load) }
+    }
+  }
+
+  known = @sites().map(site => site.inbox.counts())
+  if not settled.is_election_over(@sites().map(site => site.advert), @network) { return false }
+  if not settled.have_loads_spread(known, @network) { return false }
+
+  leader = @sites().find_where(site => site.holds_office()) else return true
+  proof committed_is_in_order(self)
+  prove every load in @cluster.entered {
+    @committed.has(load) == (load.number < loads.count_from(load.origin, @committed))
+  } by {
+    loads.count_says_which(@committed, @cluster.entered, load)
+  }
+
+  @working_leader() == leader
+    and known[leader] == loads.count_by_origin(@committed, known.size)
+    and @sites().all(site => {
+      site.replica.committed == @committed.size or not @network.reaches(site.me, leader)
+    })
 }
 
 fn Mine.supports(self, voter: Site, leader: Site) -> Bool {

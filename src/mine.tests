@@ -113,3 +113,18 @@ test "a mine hasn't settled while it has a majority but no working leader" (seed
   _ = mine.settle()
   expect mine.is_settled()
 }
+
+test "a mine hasn't settled while a load is on its way, or a neighbor hasn't heard of it" (
+  seed: Int,
+) {
+  var mine = led_by_first(5, [1, 2], seed)
+  mine.change_links(:join([(2, 3), (3, 4)]))
+  _ = mine.settle()
+  expect mine.is_settled()
+
+  mine.enter_load(4, "a")
+  while mine.sites()[1].replica.committed == 0 {
+    expect not mine.is_settled()
+    _ = mine.step()
+  }
+}

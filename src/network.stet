@@ -78,6 +78,13 @@ pub fn Network.reaches(self, from: SiteId, to: SiteId) -> Bool {
   from == to or @is_up[from][to]
 }
 
+// Each of these sites is linked to the next.
+pub spec fn Network.is_path(self, path: [SiteId]) -> Bool {
+  path.size > 0
+    and (every site in path { site < @site_count })
+    and every at in 1..path.size { @is_linked(path[at - 1], path[at]) }
+}
+
 pub spec fn Network.has_majority(self, from: Int) -> Bool {
   2 * range_list(0, @site_count).count(to => @is_linked(from, to)) > @site_count
 }

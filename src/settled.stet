@@ -47,3 +47,35 @@ fn would_repeat(me: SiteId, adverts: [Advert], network: Network) -> Bool {
   proof count_heard(me, heard, adverts, network)
   election.next_advert(me, heard) == adverts[me]
 }
+
+// Whether any two sites that are linked know of the same loads.
+pub fn have_loads_spread(known: [List<Size>], network: Network) -> Bool {
+  require known.size == network.site_count
+  claim every path: List<SiteId> {
+    if result and network.is_path(path) { known[path[0]] == known[path[path.size - 1]] }
+  }
+
+  for a in 0..known.size {
+    invariant every done in 0..a {
+      every b in 0..known.size {
+        if network.is_linked(done, b) { known[done] == known[b] }
+      }
+    }
+
+    for b in 0..known.size {
+      invariant every done in 0..b {
+        if network.is_linked(a, done) { known[a] == known[done] }
+      }
+
+      if network.reaches(a, b) and known[a] != known[b] { return false }
+    }
+  }
+
+  prove every path: List<SiteId> {
+    if network.is_path(path) {
+      every at in 0..path.size { known[path[0]] == known[path[at]] }
+    }
+  }
+
+  true
+}

@@ -138,6 +138,14 @@ test "on the slowest radios, a run is long enough for a stale winner and the lon
   expect sites[leaders(sites)[0]].committed_labels() == "old far"
 }
 
+test "on the slowest radios, a run is long enough for a load to pass through every site" {
+  set_time_limit(120s)
+  var sites = new_sites(61)
+  load = sites[0].enter_load("a")
+  run_slowly(edit sites, mine.settling_ticks(61), (low, high) => high == low + 1)
+  expect sites[60].inbox.beyond(List.filled(61, Size(0))) == [load]
+}
+
 type SiteCount = Int where 2 <= it <= 5
 
 // This network is worse than the command's. It loses packets in one direction, repeats them, and
