@@ -51,6 +51,23 @@ pub spec fn Site.last_beacon(self, peer: Int) -> Beacon? {
   if peer != @me and @contacts.get(peer) is some(some(last)) { last.beacon } else { none }
 }
 
+// The peer's latest beacon, unless the peer will count as silent at the next tick.
+pub spec fn Site.recent_beacon(self, peer: Int) -> Beacon? {
+  if @contacts.get(peer) is some(some(last)) and @beat - last.heard_at < patience {
+    @last_beacon(peer)
+  } else {
+    none
+  }
+}
+
+// Whether the peer was lately heard to back this site, and to be free to vote under its ballot.
+pub spec fn Site.hears_support(self, peer: Int) -> Bool {
+  peer == @me
+    or (@recent_beacon(peer) is some(beacon)
+      and beacon.advert.backs(@me)
+      and beacon.status.promised <= @replica.promised)
+}
+
 // A site says nothing but the truth about itself.
 pub spec fn Site.may_send(self, packet: Packet) -> Bool {
   packet.from == @me and match packet.message {
@@ -129,7 +146,8 @@ pub fn Site.receive(edit self, take packet: Packet) -> Packet? {
     @last_beacon(peer) == (old self).last_beacon(peer)
       or (peer == packet.from
         and packet.message is :beacon(beacon)
-        and @last_beacon(peer) == beacon)
+        and @last_beacon(peer) == beacon
+        and ((old self).last_beacon(peer)?.beat else -1) < beacon.beat)
   }
 
   // The inbox loses nothing, and gains only what it's offered.
@@ -161,10 +179,30 @@ pub fn Site.tick(edit self) -> List<Packet> {
   claim @is_fair_turn(old @replica)
   claim @inbox == old @inbox, @has_added_in_order(old @replica.log)
 
+  // A site stays with a leader that it hears in office, and promises no ballot but that leader's.
+  claim if old @advert.stance is :follows(leader)
+      and (old self).recent_beacon(leader) is some(beacon)
+      and beacon.advert.follows(leader) {
+    @advert.follows(leader)
+      and (@replica.promised == old @replica.promised
+        or @replica.promised == beacon.status.promised)
+  }
+
+  // A leader that hears a majority's support stays in its round, whatever the others have promised.
+  claim if (old self).is_leading()
+      and 2 * range_list(0, @site_count()).count(peer => (old self).hears_support(peer))
+        > @site_count() {
+    @is_leading() and @replica.promised == old @replica.promised
+  }
+
   @beat += 1
-  @hear(@me, @beacon())
+  @contacts[@me] = Contact { beacon: @beacon(), heard_at: @beat }
   was_in_office = @holds_office()
-  @advert = election.next_advert(@me, @contacts.map(contact => @fresh(contact)?.advert))
+  heard = @contacts.map(contact => @fresh(contact)?.advert)
+  proof if was_in_office { count_support(old self, heard, advert => advert.backs(@me)) }
+  @advert = election.next_advert(@me, heard)
+  prove range_list(0, @contacts.size).count(peer => (old self).hears_support(peer))
+    <= range_list(0, @contacts.size).count(peer => @may_get_vote(peer))
 
   var packets = List<Packet>()
   if @holds_office() {
@@ -192,6 +230,7 @@ fn Site.fresh(self, contact: Contact?) -> read Beacon? {
 // The status of each site that's heard, with this site's own as it is now.
 fn Site.reports(self) -> List<Status?> {
   claim result.size == @contacts.size, result[@me] == @replica.status()
+  claim every peer, report in result { peer == @me or report == @fresh(@contacts[peer])?.status }
   claim every peer, report in result {
     peer == @me or report is none or report == @last_beacon(peer)?.status
   }
@@ -204,6 +243,10 @@ fn Site.reports(self) -> List<Status?> {
 // Whether the holder of office needs a new ballot, because too few of its neighbors can vote under
 // this one. A higher promise at a site that it can do without is no reason to pause.
 fn Site.is_outbid(self) -> Bool {
+  claim result
+    == (@replica.promised.site != @me
+      or 2 * range_list(0, @contacts.size).count(peer => @may_get_vote(peer)) <= @contacts.size)
+
   ballot = @replica.promised
   voters = @reports().count(report => report is some(status) and status.promised <= ballot)
   ballot.site != @me or not is_majority(voters, @contacts.size)

@@ -16,3 +16,20 @@ proof fn count_reports(site: Site, reports: [Status?], test: fn(Status?) -> Bool
     peer => peer == site.me or test(site.last_beacon(peer)?.status),
   )
 }
+
+proof fn count_support(site: Site, heard: [Advert?], backs: fn(Advert) -> Bool) {
+  require heard.size == site.site_count()
+  require every peer, slot in heard {
+    if site.hears_support(peer) { slot is some(advert) and backs(advert) }
+  }
+
+  claim range_list(0, heard.size).count(peer => site.hears_support(peer))
+    <= heard.count(slot => slot is some(advert) and backs(advert))
+}
+
+spec fn Site.may_get_vote(self, peer: Int) -> Bool {
+  peer == @me
+    or (@contacts.get(peer) is some(some(last))
+      and @beat - last.heard_at <= patience
+      and last.beacon.status.promised <= @replica.promised)
+}
