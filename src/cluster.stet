@@ -3,7 +3,7 @@
 //
 // Any site may tick at any time, and may be handed any packet that was ever sent. That covers every
 // way in which packets can be lost, repeated, delayed or reordered.
-part proofs/agreement, proofs/cluster
+part proofs/agreement, proofs/cluster, proofs/team
 
 import ./loads { Load }
 import ./quorum { SiteId }
@@ -46,6 +46,61 @@ pub type Cluster {
   // The past has each replica as it is now, and forgets nothing.
   claim every site in @sites { @past.has(site.replica) }
   claim every method { (old @past).is_prefix_of(@past) }
+
+  // Rule 3. No packet breaks up a working team, whoever sent it. Nor does any site's tick, unless
+  // that site is in the team and has lost touch with it (see `tick`).
+  claim every method except [tick] {
+    every team: Team {
+      if (old self).is_working(team) { @is_working(team) }
+    }
+  }
+
+// A leader, its ballot, and some of the sites that vote for it, which include itself.
+pub spec data Team { leader: SiteId, ballot: Ballot, members: List<SiteId> }
+
+// The leader leads under the ballot. The members are a majority, and all follow it and have
+// promised that ballot. The leader has heard that each follows it, and each that it holds office.
+pub spec fn Cluster.is_working(self, team: Team) -> Bool {
+  opaque
+  team.members.has(team.leader)
+    and 2 * range_list(0, @sites.size).count(site => is_member(team, site)) > @sites.size
+    and (every member in team.members {
+      member < @sites.size
+        and @sites[member].advert.follows(team.leader)
+        and @sites[member].replica.promised == team.ballot
+    })
+    and @sites[team.leader].replica.is_leading()
+    and every member in team.members {
+      member == team.leader
+        or (has_told(member, @sites[team.leader], team.leader, @sent)
+          and has_told(team.leader, @sites[member], team.leader, @sent))
+    }
+}
+
+spec fn is_member(team: Team, site: Int) -> Bool {
+  any member in team.members { member == site }
+}
+
+// The listener's latest beacon from the speaker says that it follows the leader, as does any newer
+// one that's on its way.
+spec fn has_told(speaker: SiteId, listener: Site, leader: SiteId, sent: [Packet]) -> Bool {
+  listener.last_beacon(speaker) is some(last)
+    and last.advert.follows(leader)
+    and every packet in sent {
+      if packet.from == speaker and packet.to == listener.me and packet.message is :beacon(beacon) {
+        beacon.beat <= last.beat or beacon.advert.follows(leader)
+      }
+    }
+}
+
+// Whether a member's leader, or any of a leader's members, is about to count as silent.
+pub spec fn has_lost_touch(site: Site, team: Team) -> Bool {
+  team.members.has(site.me) and any peer in team.members {
+    peer != site.me
+      and (site.me == team.leader or peer == team.leader)
+      and site.recent_beacon(peer) is none
+  }
+}
 
 // Rule 4. No two sites ever hold different committed loads at the same position, even at different
 // times.
@@ -115,6 +170,11 @@ pub fn Cluster.enter_load(edit self, me: SiteId, label: Str) {
 pub fn Cluster.tick(edit self, me: SiteId) -> List<Packet> {
   require me < @sites.size
   claim @sent == old @sent + result, @sites.size == old @sites.size, @entered == old @entered
+  claim every team: Team {
+    if (old self).is_working(team) and not has_lost_touch((old @sites)[me], team) {
+      @is_working(team)
+    }
+  }
 
   spec before = @sites[me].replica
   packets = @sites[me].tick()
@@ -122,6 +182,21 @@ pub fn Cluster.tick(edit self, me: SiteId) -> List<Packet> {
   prove replicas_of(@sites) == replicas_of(old @sites).with_item_at(me, @sites[me].replica)
   @past = proof_only(@past + replica.stages(before, @sites[me].replica))
   @sent = proof_only(@sent + packets)
+  prove every team: Team {
+    if (old self).is_working(team) and not has_lost_touch((old @sites)[me], team) {
+      @is_working(team)
+    }
+  } by {
+    if me == team.leader { leader_hears_support(old self, team) }
+    if me != team.leader and team.members.has(me) { leader_promised_no_more(old self, team, me) }
+    prove if team.members.has(me) {
+      @sites[me].advert.follows(team.leader) and @sites[me].replica.promised == team.ballot
+    }
+
+    prove @sites[team.leader].replica.is_leading()
+    team_goes_on(old self, self, team, me, packets)
+  }
+
   packets
 }
 
@@ -141,5 +216,11 @@ pub fn Cluster.deliver(edit self, take packet: Packet) -> Packet? {
   prove replicas_of(@sites) == replicas_of(old @sites).with_item_at(me, next)
   @past = proof_only(if next == (old @sites)[me].replica { @past } else { @past + [next] })
   @sent = proof_only(if reply is some(answer) { @sent + [answer] } else { @sent })
+  prove every team: Team {
+    if (old self).is_working(team) { @is_working(team) }
+  } by {
+    if message is :log(piece) { no_later_log(old self, team, piece) }
+  }
+
   reply
 }

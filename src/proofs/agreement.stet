@@ -85,6 +85,17 @@ spec fn trails_its_leader(sites: [Replica], state: Replica) -> Bool {
     or (state.log_ballot.site < sites.size and is_no_better(state, sites[state.log_ballot.site]))
 }
 
+spec fn has_promised(sites: [Replica], site: Int, ballot: Ballot) -> Bool {
+  0 <= site < sites.size and ballot <= sites[site].promised
+}
+
+// Nobody has a log from a ballot until a majority has promised it.
+spec fn was_granted(sites: [Replica], ballot: Ballot) -> Bool {
+  opaque
+  ballot.round == 0
+    or 2 * range_list(0, sites.size).count(site => has_promised(sites, site, ballot)) > sites.size
+}
+
 // A site's promise and its log only move forward.
 spec fn precedes(earlier: Replica, later: Replica) -> Bool {
   earlier.promised <= later.promised and is_no_better(earlier, later)
@@ -106,6 +117,7 @@ spec fn is_sound(sites: [Replica], past: [Replica]) -> Bool {
       every b in past { matches(a, b) }
     })
     and (every state in past { trails_its_leader(sites, state) })
+    and (every state in past { was_granted(sites, state.log_ballot) })
     and (every state in past { is_safe(sites, past, state) })
     and every state in past { commits_are_decided(sites.size, past, state) }
 }
@@ -146,6 +158,11 @@ proof fn decided_stays(site_count: Int, past: [Replica], next: Replica, state: R
   claim commits_are_decided(site_count, past + [next], state)
 }
 
+proof fn granted_stays(sites: [Replica], next: Replica, ballot: Ballot) {
+  require next.me < sites.size, sites[next.me].promised <= next.promised, was_granted(sites, ballot)
+  claim was_granted(sites.with_item_at(next.me, next), ballot)
+}
+
 proof fn history_grows(sites: [Replica], past: [Replica], next: Replica) {
   require is_history(sites, past), next.me < sites.size, precedes(sites[next.me], next)
   claim is_history(sites.with_item_at(next.me, next), past + [next])
@@ -156,6 +173,7 @@ proof fn step_is_sound(sites: [Replica], past: [Replica], next: Replica) {
   require is_sound(sites, past), next.me < sites.size, precedes(sites[next.me], next)
   require every state in past { matches(state, next) }
   require next.log_ballot.site == next.me or trails_its_leader(sites, next)
+  require was_granted(sites, next.log_ballot)
   require is_safe(sites, past, next), commits_are_decided(sites.size, past, next)
   claim is_sound(sites.with_item_at(next.me, next), past + [next])
 
@@ -167,6 +185,10 @@ proof fn step_is_sound(sites: [Replica], past: [Replica], next: Replica) {
   }
 
   prove every state in new_past { trails_its_leader(new_sites, state) }
+  prove every state in new_past { was_granted(new_sites, state.log_ballot) } by {
+    granted_stays(sites, next, state.log_ballot)
+  }
+
   prove every state in new_past { is_safe(new_sites, new_past, state) } by {
     safe_stays(sites, past, next, state)
   }
@@ -253,6 +275,11 @@ proof fn leading_is_sound(sites: [Replica], past: [Replica], next: Replica) {
 
   spec candidate = sites[next.me]
   prove past.has(candidate)
+  prove every site in 0..sites.size {
+    if has_cleared(past, site, candidate) { has_promised(sites, site, next.promised) }
+  }
+
+  prove was_granted(sites, next.log_ballot)
   prove every lower: Ballot {
     every at: Size {
       if lower < next.log_ballot and is_choosable(sites, past, lower, at) {
