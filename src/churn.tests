@@ -3,6 +3,7 @@
 import random { Rng }
 import ./mine { Event, Mine }
 import ./network { Link }
+import ./replica { Ballot }
 
 type SiteCount = Int where 1 <= it <= 7
 
@@ -94,12 +95,16 @@ fn Trial.check_event(edit self, event: Event) {
   }
 }
 
+fn Trial.shuffle_links(edit self, edit rng: Rng, kept: [Link]) {
+  percent_up = rng.between(20, 80)
+  @set_links(all_pairs(@site_count).filter(link => kept.has(link) or rng.below(100) < percent_up))
+}
+
 // Most maps last less than an election does, so that elections are cut off at every stage.
 fn Trial.churn(edit self, edit rng: Rng, kept: [Link], maps: Int = 20) -> List<Event> {
   var events = List<Event>()
   for _ in 0..maps {
-    percent_up = rng.between(20, 80)
-    @set_links(all_pairs(@site_count).filter(link => kept.has(link) or rng.below(100) < percent_up))
+    @shuffle_links(edit rng, kept)
     @enter(rng.below(@site_count))
     events.append(@run(rng.between(1, 25)))
   }
@@ -173,6 +178,85 @@ test "while a leader keeps a bare majority, nothing that the other links do dist
 
   expect trial.churn(edit rng, kept).all(event => event is :committed(_, _, _))
   expect trial.settle() == leader
+}
+
+// A leader, its ballot, and a bare majority of the sites that vote for it.
+data Team { leader: Size, ballot: Ballot, voters: List<Size> }
+
+fn Trial.votes_in(self, site: Size, leader: Size, ballot: Ballot) -> Bool {
+  voter = @mine.sites()[site]
+  @is_linked(site, leader) and voter.advert.follows(leader) and voter.replica.promised == ballot
+}
+
+fn Trial.pick_team(self, edit rng: Rng) -> Team? {
+  leader = try @mine.working_leader()
+  ballot = @mine.sites()[leader].replica.promised
+  voters = @mine.sites().map(site => site.me).filter(site => @votes_in(site, leader, ballot))
+  Team { leader, ballot, voters: rng.sample(voters, @site_count / 2) }
+}
+
+fn Trial.holds(self, team: Team) -> Bool {
+  @mine.sites()[team.leader].is_leading()
+    and @mine.sites()[team.leader].replica.promised == team.ballot
+    and team.voters.all(site => @votes_in(site, team.leader, team.ballot))
+}
+
+// Keeps the team's links, and changes the others. Returns how many ticks it took to break up.
+fn Trial.besiege(edit self, team: Team, edit rng: Rng) -> Int? {
+  kept = team.voters.map(site => link_between(site, team.leader))
+  for tick in 1..=25 {
+    if tick == 1 or rng.below(5) == 0 { @shuffle_links(edit rng, kept) }
+    events = @run(1)
+    if not @holds(team) { return tick }
+    expect not events.any(event => event is :stalled(_))
+  }
+
+  none
+}
+
+// A leader that has only just begun to work may not have heard yet from the voters that make it so.
+// It can then still step down for the loss of others, but only until those beacons arrive.
+test "a leader that has only just begun to work is safe within one delay" (
+  site_count: SiteCount,
+  seed: Int,
+) {
+  set_time_limit(120s)
+  var trial = Trial(site_count, seed), rng = random.stream(seed, 1)
+  for _ in 0..150 {
+    if rng.below(10) == 0 { trial.shuffle_links(edit rng, []) }
+    if not trial.run(1).any(event => event is :resumed(_)) { continue }
+
+    team = trial.pick_team(edit rng) else panic("a stall ends only with a working leader")
+    var fork = copy trial
+    if fork.besiege(team, edit rng) is some(tick) { expect tick < network.max_delay }
+  }
+}
+
+// The hub has links to just a bare majority, so it can't lead until it has heard them all promise.
+// Meanwhile the other links churn, so it has rivals, and may win more than once.
+test "a leader that has heard from its voters is safe from its first tick" (
+  site_count: SiteCount,
+  seed: Int,
+) {
+  set_time_limit(120s)
+  var trial = Trial(site_count, seed), rng = random.stream(seed, 1)
+  var order = List.filled_by(site_count, site => Size(site))
+  rng.shuffle(edit order)
+  hub = order[0]
+  spokes = order[1..=site_count / 2].map(site => link_between(site, hub))
+  trial.set_links(spokes)
+
+  for _ in 0..200 {
+    if rng.below(10) == 0 {
+      trial.shuffle_links(edit rng, spokes)
+      trial.set_links(trial.links.filter(((a, b)) => spokes.has((a, b)) or (a != hub and b != hub)))
+    }
+
+    if not trial.run(1).any(event => event is :leads(site, _) and site == hub) { continue }
+    team = trial.pick_team(edit rng) else panic("the hub leads, but isn't working")
+    var fork = copy trial
+    expect team.leader == hub and fork.besiege(team, edit rng) is none
+  }
 }
 
 fn map_of_four(bits: Int) -> List<Link> {

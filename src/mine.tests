@@ -128,3 +128,16 @@ test "a mine hasn't settled while a load is on its way, or a neighbor hasn't hea
     _ = mine.step()
   }
 }
+
+// The leader's old voter goes silent before the first vote of its new one has arrived.
+test "a leader that trades one voter for another may step down just after the stall ends" {
+  var mine = Mine(3, 29900)
+  mine.change_links(:only([(0, 2)]))
+  _ = mine.run(21)
+  mine.change_links(:only([(0, 1), (1, 2)]))
+  _ = mine.run(3)
+  mine.change_links(:only([(0, 1)]))
+  expect mine.working_leader() == 0
+  expect mine.settle()
+    is [:resigned(0), :stalled(:electing), :elected(0, 0), :leads(0, 2), :resumed(_)]
+}
