@@ -156,6 +156,14 @@ test "after any churn, leadership settles and the loads are committed" (
   }
 }
 
+test "a mine settles even if its leader commits a load that only ever came to it in a log" {
+  seed = -8865444838301064
+  var trial = Trial(3, seed), rng = random.stream(seed, 1)
+  _ = trial.churn(edit rng, [])
+  expect trial.settle() == 1
+  expect trial.mine.sites()[1].inbox.counts().sum() < trial.committed.size
+}
+
 test "while a leader keeps a bare majority, nothing that the other links do disturbs it" (
   site_count: SiteCount,
   seed: Int,

@@ -136,8 +136,10 @@ pub fn Mine.is_settled(self) -> Bool {
     loads.count_says_which(@committed, @cluster.entered, load)
   }
 
+  // The counts needn't be equal, since a load can reach a log and never reach that site's inbox.
+  committed = loads.count_by_origin(@committed, known.size)
   @working_leader() == leader
-    and known[leader] == loads.count_by_origin(@committed, known.size)
+    and (every origin, count in known[leader] { count <= committed[origin] })
     and @sites().all(site => {
       site.replica.committed == @committed.size or not @network.reaches(site.me, leader)
     })
