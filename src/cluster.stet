@@ -117,11 +117,10 @@ pub proof fn committed_loads_agree(cluster: Cluster, a: Replica, b: Replica, at:
 // committed under its ballot or an earlier one, each in its place.
 pub proof fn leader_has_committed_loads(cluster: Cluster, site: SiteId, other: Replica, at: Size) {
   require site < cluster.sites.size, cluster.sites[site].replica.is_leading()
+  require cluster.past.has(other), other.log_ballot <= cluster.sites[site].replica.log_ballot
+  require at < other.committed
 
   spec leader = cluster.sites[site].replica
-
-  require cluster.past.has(other), other.log_ballot <= leader.log_ballot, at < other.committed
-
   claim at < leader.log.size and leader.log[at] == other.log[at]
 
   if other.log_ballot < leader.log_ballot {
@@ -152,7 +151,6 @@ pub fn Cluster.new(site_count: Size) -> Cluster {
   claim result.sites.size == site_count, result.entered.is_empty()
 
   sites = List.filled_by(site_count, me => Site(me, site_count))
-  proof start_is_sound(replicas_of(sites))
   Cluster { sites, past: proof_only(replicas_of(sites)) }
 }
 
@@ -162,9 +160,7 @@ pub fn Cluster.enter_load(edit self, me: SiteId, label: Str) {
   claim @entered.last() is some(load) and load.origin == me and load.label == label
 
   load = @sites[me].enter_load(label)
-  proof loads.next_is_in_order(@entered, load)
   @entered.push(load)
-  prove replicas_of(@sites) == replicas_of(old @sites)
 }
 
 pub fn Cluster.tick(edit self, me: SiteId) -> List<Packet> {

@@ -101,7 +101,6 @@ pub fn Inbox.beyond(self, counts: [Size]) -> List<Load> {
 
   var lacking = List<Load>()
   for origin, known in @by_origin {
-    invariant continues(counts, lacking)
     invariant every load: Load {
       lacking.has(load)
         == (load.origin < origin and @has(load) and load.number >= counts[load.origin])
@@ -135,11 +134,7 @@ pub fn count_by_origin(log: [Load], site_count: Size) -> List<Size> {
   claim result.size == site_count, are_counts_of(result, log)
 
   var counts = List.filled(site_count, Size(0))
-  for at, load in log {
-    invariant are_counts_of(counts, log[..at])
-
-    counts[load.origin] += 1
-  }
+  for load in log { counts[load.origin] += 1 }
 
   counts
 }

@@ -84,7 +84,6 @@ pub fn Mine.step(edit self) -> List<Event> {
 pub fn Mine.waiting(self) -> List<Load> {
   claim result == @cluster.entered.filter(load => not @committed.has(load))
 
-  proof committed_is_in_order(self)
   loads.missing_from(@committed, @cluster.entered, @sites().size)
 }
 
@@ -198,14 +197,7 @@ fn Mine.note_stall(edit self, edit events: List<Event>) {
 fn Mine.note_commits(edit self, edit events: List<Event>) {
   claim every site in @sites() { site.replica.committed_loads().is_prefix_of(@committed) }
 
-  for done, site in @cluster.sites {
-    invariant @committed.is_empty()
-      or any state in @cluster.past { has_committed(state, @committed) }
-    invariant (old @committed).is_prefix_of(@committed)
-    invariant every at in 0..done {
-      @cluster.sites[at].replica.committed_loads().is_prefix_of(@committed)
-    }
-
+  for site in @cluster.sites {
     proof agrees_with_reported(@cluster, site.replica, @committed)
     for position in @committed.size..site.replica.committed {
       load = site.replica.log[position]

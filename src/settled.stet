@@ -26,8 +26,6 @@ pub fn is_election_over(adverts: [Advert], network: Network) -> Bool {
   }
 
   for me in 0..adverts.size {
-    invariant every site in 0..me { is_steady(site, adverts, network) }
-
     if not would_repeat(me, adverts, network) { return false }
   }
 
@@ -63,17 +61,7 @@ pub fn have_loads_spread(known: [List<Size>], network: Network) -> Bool {
     }
 
     for b in 0..known.size {
-      invariant every done in 0..b {
-        if network.is_linked(a, done) { known[a] == known[done] }
-      }
-
       if network.reaches(a, b) and known[a] != known[b] { return false }
-    }
-  }
-
-  prove every path: List<SiteId> {
-    if network.is_path(path) {
-      every at in 0..path.size { known[path[0]] == known[path[at]] }
     }
   }
 

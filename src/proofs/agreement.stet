@@ -257,6 +257,8 @@ proof fn candidate_has_choosable(
     site => has_cleared(past, site, candidate),
     site => may_vote(sites, past, site, lower, at),
   )
+
+  // The site that's in both majorities has promised a higher ballot, so its vote is in the past.
   prove any site in 0..sites.size {
     has_cleared(past, site, candidate) and has_voted(past, site, lower, at)
   }

@@ -21,14 +21,6 @@ spec fn has_heard_truth(site: Site, past: [Replica]) -> Bool {
   }
 }
 
-proof fn start_is_sound(sites: [Replica]) {
-  require every me, state in sites {
-    state.me == me and state.promised == Ballot {} and state.log.size == 0
-  }
-
-  claim is_sound(sites, sites)
-}
-
 proof fn piece_is_sound(sites: [Replica], past: [Replica], next: Replica, piece: Piece) {
   require is_sound(sites, past), next.me < sites.size
   require any sender in past { piece.is_cut_from(sender) }

@@ -6,34 +6,11 @@ proof fn run_continues(counts: [Size], earlier: [Load], origin: Int, run: [Load]
   require every load in earlier { load.origin != origin }
   require every at, load in run { load.origin == origin and load.number == counts[origin] + at }
   claim continues(counts, earlier + run)
-
-  prove every at in 0..run.size {
-    count_from(origin, (earlier + run)[..earlier.size + at]) == at
-  } by {
-    prove (earlier + run)[..earlier.size + at] == earlier + run[..at]
-    prove count_from(origin, run[..at]) == at
-  }
-
-  prove every at in 0..earlier.size { (earlier + run)[..at] == earlier[..at] }
 }
 
 pub proof fn stays_in_order(log: [Load], counts: [Size], added: [Load]) {
   require are_counts_of(counts, log), continues(counts, added)
   claim if is_in_order(log) { is_in_order(log + added) }
-
-  prove every at in 0..log.size { (log + added)[..at] == log[..at] }
-  prove every at, load in added {
-    count_from(load.origin, (log + added)[..log.size + at]) == load.number
-  } by {
-    prove (log + added)[..log.size + at] == log + added[..at]
-  }
-}
-
-pub proof fn next_is_in_order(earlier: [Load], next: Load) {
-  require is_in_order(earlier), next.number == count_from(next.origin, earlier)
-  claim is_in_order(earlier + [next])
-
-  prove every at in 0..=earlier.size { (earlier + [next])[..at] == earlier[..at] }
 }
 
 // An origin's loads stand in the order of their numbers, which are below its count.
@@ -44,10 +21,6 @@ pub proof fn numbers_rise(log: [Load]) {
     every earlier in 0..later {
       log[earlier].origin != b.origin or log[earlier].number < b.number
     }
-  }
-
-  prove every at, load in log { load.number < count_from(load.origin, log) } by {
-    counts_past(log, at, log.size)
   }
 
   prove every later, b in log {
@@ -62,8 +35,6 @@ pub proof fn numbers_rise(log: [Load]) {
 proof fn counts_past(log: [Load], at: Int, end: Int) {
   require 0 <= at < end <= log.size
   claim count_from(log[at].origin, log[..at]) < count_from(log[at].origin, log[..end])
-
-  prove log[..end] == log[..at] + [log[at]] + log[at + 1..end]
 }
 
 // Every number below an origin's count is taken.
@@ -73,18 +44,12 @@ pub proof fn has_number(log: [Load], origin: Int, number: Int) {
   decreases log.size
 
   spec earlier = log[..log.size - 1]
-  prove log == earlier + [log[log.size - 1]]
-  if number < count_from(origin, earlier) {
-    start_is_in_order(earlier, log)
-    has_number(earlier, origin, number)
-  }
+  if number < count_from(origin, earlier) { has_number(earlier, origin, number) }
 }
 
 pub proof fn start_is_in_order(start: [Load], log: [Load]) {
   require is_in_order(log), start.is_prefix_of(log)
   claim is_in_order(start)
-
-  prove every at in 0..start.size { start[..at] == log[..at] }
 }
 
 // So an origin's count is enough to say which of its loads a log has.

@@ -90,11 +90,5 @@ proof fn only_one_holds_office(adverts: [Advert], network: Network) {
     every b in 0..adverts.size {
       if is_in_office(adverts, a) and is_in_office(adverts, b) { a == b }
     }
-  } by {
-    counts_overlap(
-      range_list(0, adverts.size),
-      site => is_backing(adverts, network, a, site),
-      site => is_backing(adverts, network, b, site),
-    )
   }
 }

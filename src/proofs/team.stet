@@ -7,7 +7,6 @@ proof fn no_later_log(cluster: Cluster, team: Team, piece: Piece) {
   claim piece.ballot <= team.ballot
 
   spec replicas = replicas_of(cluster.sites)
-  prove was_granted(replicas, piece.ballot)
   counts_overlap(
     range_list(0, replicas.size),
     site => is_member(team, site),
