@@ -10,6 +10,11 @@ SPEC.md is a short brief. These are the readings that the program takes.
   sites to make more than half, counting itself.
 - **May a site that has a majority unseat a working leader?** The brief only forbids it to a site
   without one. Here nobody may, since two such sites could otherwise take turns forever.
+- **Is a leader "unseated" if it steps down by itself, just after a stall ends?** Not in the sense
+  of rule 3. A leader counts as working before it has heard from its voters, or they from it over a
+  link that has just come back. In those first 2 ticks, either may still give up for the earlier
+  silence. No timeout avoids that. To close it, "working" would have to mean that they've heard each
+  other, and stalls would be reported as longer.
 - **Do radios fail in one direction, and do sites crash?** "Fail in pairs" is read as: the link
   between a pair of sites fails, both ways. Sites never lose their memory.
 
@@ -29,10 +34,12 @@ SPEC.md is a short brief. These are the readings that the program takes.
   are two loads.
 - The leader sends its log only over direct links. A site that's further away gets its loads
   committed, but its own log stays stale until it has a link to a leader, or is elected.
-- A site that's left with a promise to a failed candidate gets the log, but can't vote. If the leader
-  comes to need that vote, it stays in office and leads again in a new round, after a short stall.
+- A site that's left with a promise to a failed candidate gets the log, but can't vote. If the
+  leader comes to need that vote, it stays in office and leads again in a new round, after a short
+  stall.
 - A run starts in a stall, since nobody has been elected yet.
 - A plan's actions take effect before the rest of their tick, in the order they're written.
-- A run ends 60 ticks, plus 3 for each site, after the plan's last line.
-- A site's name is one word with no `-`. Spaces in a label are collapsed to one, and names and labels
-  with control characters are refused.
+- A run ends 60 ticks, plus 3 for each site, after the plan's last line. If the mine hadn't settled
+  by then, that would be a bug, and the command would panic rather than print a summary.
+- A site's name is one word with no `-`. Spaces in a label are collapsed to one, and names and
+  labels with control characters are refused.

@@ -50,27 +50,59 @@ Each tick, every site sends its neighbors a beacon.
   from a majority and fetches the best of their logs. Only then does it add loads.
 - **Loads** (src/loads.stet) pass from neighbor to neighbor until they find the leader.
 
-src/site.stet joins those into one site's rules, and src/mine.stet runs the sites on the network.
+src/site.stet joins those into one site's rules. src/cluster.stet holds all the sites, and
+src/mine.stet runs them on the network.
 
 ## What's proved
-For the log's rules, with any number of sites, whoever stands, and however packets are lost,
-repeated, delayed or reordered (src/agreement.stet):
+These are about the sites that the command runs. They hold for any number of sites, in whatever
+order they tick, and however packets are lost, repeated, delayed or reordered (src/cluster.stet).
+They're about calls that return: it isn't proved that nothing panics. The numbers are the rules in
+NOTES.md.
 
-- No two sites ever have different committed loads at the same position, and no site takes one back.
-- A leader holds every load that was committed under its own ballot or an earlier one. That only a
-  leader adds loads is checked on every call.
+- **No two sites ever have different committed loads at the same position,** and no site takes one
+  back (4).
+- **A leader holds every load that was committed** under its own ballot or an earlier one, and only
+  a leader adds loads (2).
+- **A log has only loads that were entered,** none twice, and each site's in the order they were
+  entered (5).
+- **No rival disturbs a working leader** (3). Take a leader and a majority that follows it and has
+  promised its ballot, once they have heard that of each other and no newer beacon says otherwise.
+  The leader stays in office and in its round, and keeps those votes, unless one of them goes silent
+  to it, or it to one of them.
 
-For each of a site's decisions in the election, given what it has heard lately:
+For each of a site's decisions in the election, given what it has heard lately (src/election.stet):
 
-- A site that doesn't hear a majority neither takes office nor keeps it.
-- A site nominates only one that says it can reach a majority.
-- A follower stays with a leader that it hears in office, and a leader stays in office while it hears
-  a majority follow it, whatever the other sites say.
+- It takes office only on a majority of nominations, and keeps it exactly while a majority backs it.
+- It follows only a site that it hears in office, and stays with that site while it does.
+- If it hears nobody else in office, a majority of nominations does put it in office.
+- If it follows nobody, it nominates the first site that says it can reach a majority.
+
+For the mine (src/mine.stet):
+
+- The network delivers only packets that a site has sent.
+- After each tick, the mine's list of committed loads has all that any site knows to be committed,
+  and nothing else. Its list of waiting loads has just the others that were entered, in order.
+
+## What's checked on every run
+Before it prints the summary, the command checks that the mine has settled, and panics if it hasn't.
+That means that no site would change its advert, that linked sites know of the same loads, and that
+any site in office is a working leader that has committed all it knows of. Of a mine that passes the
+check, it's proved that:
+
+- If some site can reach a majority, then exactly one site holds office. It can reach a majority,
+  and it leads (1).
+- Every load whose site has a path to that leader is committed (6).
 
 ## What's only tested
-- That leadership settles on a site with a majority, and that a working leader is never disturbed
-  while it keeps the links to a majority of its voters. These are tried on up to seven sites under
-  random link changes, and the first also on every change between two link maps of four sites.
-- That each load with a path to the leader is committed exactly once, and that none is made up.
-- That src/site.stet hands the proved rules just what its neighbors really sent.
-- The simulated network, the reading of plans and the report.
+- **That the mine does settle, and in time.** This is tried under random link changes on up to 16
+  sites, on every change between two link maps of four sites, on long chains of up to 61 sites with
+  every packet as slow as it can be, and on one mine of 151.
+- **That a leader and its voters don't go silent while their links work.** With that, a leader that
+  keeps the links to a majority of its voters is never disturbed. This is tried on up to seven
+  sites, for a leader that has long been settled and for one that has only just begun. One that has
+  just begun is safe at once if it has heard its voters over steady links. Otherwise it's safe if it
+  and they last 2 more ticks (see NOTES.md).
+- That a site hands the election the adverts that it has lately heard, and sends what its neighbors
+  lack.
+- The network's delays and cuts, the reading of plans, and the report: which events and stalls it
+  prints, and its words.

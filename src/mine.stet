@@ -52,8 +52,8 @@ pub fn Mine.new(site_count: Size, seed: Int) -> Mine {
 
 pub fn Mine.sites(self) -> [Site] { @cluster.sites }
 
-// How long after the last change the mine is sure to be quiet. That allows for a few elections in a
-// row, and for a load that has to pass through every site.
+// How long after the last change the mine should have settled. That allows for a few elections in a
+// row, and for a load that has to pass through every site. It isn't proved, so each run checks it.
 pub fn settling_ticks(site_count: Size) -> Int { 60 + network.max_delay * site_count }
 
 pub fn Mine.change_links(edit self, change: LinkChange) { @network.change(change) }
