@@ -74,3 +74,12 @@ test "a bad plan is refused before anything runs" with scenarios {
     expect run_command("binary") == refusal("the plan isn't UTF-8")
   })
 }
+
+test "a remark after the list of sites isn't taken for more sites" with scenarios {
+  with_tool(() => {
+    input = "sites pit yard port # three sites\n20 cut pit-yard pit-port\n20 load pit ore"
+    expect run_command("", input: input) == refusal(
+      "line 1: a site's name can't start with '#', and a comment needs a line of its own"
+    )
+  })
+}
