@@ -53,3 +53,28 @@ test problem_in {
 }
 
 expect parse("# The pit.\nsites pit\n\n1 dig") fails Mistake { line_number: 4, .. }
+
+// A line of each kind, but for a load, whose label is the rest of its line.
+const sample_lines: List<Text> = [
+  "# The pit.",
+  "sites pit yard port",
+  "0 cut pit-yard",
+  "1 join pit-yard",
+  "2 only yard-port",
+  "3 only",
+  "4 heal",
+]
+
+fn is_refused_or_read_as_sample(text: Str) -> Bool {
+  sample = parse(sample_lines.join("\n"))
+  plan = parse(text) catch _ { return true }
+  plan == sample
+}
+
+type Remark = Text where not it.has('\n')
+
+test "a remark at the end of a line never changes the plan" (remark: Remark) {
+  var lines = copy sample_lines
+  lines[each(0..sample_lines.size)] += each(" #", " # ", "\t#") + remark
+  expect is_refused_or_read_as_sample(lines.join("\n"))
+}
