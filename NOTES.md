@@ -41,5 +41,6 @@ SPEC.md is a short brief. These are the readings that the program takes.
 - A plan's actions take effect before the rest of their tick, in the order they're written.
 - A run ends 60 ticks, plus 3 for each site, after the plan's last line. If the mine hadn't settled
   by then, that would be a bug, and the command would panic rather than print a summary.
-- A site's name is one word with no `-`. Spaces in a label are collapsed to one, and names and
-  labels with control characters are refused.
+- A site's name is one word that has no `-` and doesn't start with `#`. A comment needs a line of
+  its own, and a `#` in a label is part of the label.
+- Spaces in a label are collapsed to one, and names and labels with control characters are refused.

@@ -12,6 +12,7 @@ pub data Plan { names: List<Text>, steps: List<Step> }
 pub type Problem =
   | no_sites
   | bad_name(Text)
+  | comment_among_names
   | repeated_name(Text)
   | bad_tick(Text)
   | out_of_order
@@ -26,6 +27,8 @@ pub fn Problem.message(self) -> Text {
   match self {
     :no_sites => "expected 'sites' and at least one name"
     :bad_name(name) => "a site's name can't contain '-', but '{name}' does"
+    :comment_among_names =>
+      "a site's name can't start with '#', and a comment needs a line of its own"
     :repeated_name(name) => "'{name}' is listed twice"
     :bad_tick(word) => "expected a tick from 0 to 2^56, but found '{word}'"
     :out_of_order => "this tick is earlier than the one above it"
@@ -62,6 +65,7 @@ fn Plan.add_line(edit self, words: [Str]) {
 fn Plan.add_sites(edit self, words: [Str]) {
   ["sites", _, ..] = words else fail Problem.no_sites
   for name in words[1..] {
+    if name.starts_with("#") { fail Problem.comment_among_names }
     if name.has('-') { fail Problem.bad_name(name) }
     if @names.has(name) { fail Problem.repeated_name(name) }
     @names.push(name)

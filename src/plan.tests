@@ -32,6 +32,8 @@ test problem_in {
   "sites"                              => :no_sites
   "0 heal"                             => :no_sites
   "sites rail-yard"                    => :bad_name("rail-yard")
+  "sites a b # north"                  => :comment_among_names
+  "sites pit#1 pit#2"                  => none
   "sites a b a"                        => :repeated_name("a")
   "sites a\nsites b"                   => :bad_tick("sites")
   "sites a\n-1 heal"                   => :bad_tick("-1")
