@@ -28,30 +28,33 @@ fn problem_in(text: Str) -> Problem? {
 }
 
 test problem_in {
-  ""                                   => :no_sites
-  "sites"                              => :no_sites
-  "0 heal"                             => :no_sites
-  "sites rail-yard"                    => :bad_name("rail-yard")
-  "sites a b # north"                  => :comment_among_names
-  "sites pit#1 pit#2"                  => none
-  "sites a b a"                        => :repeated_name("a")
-  "sites a\nsites b"                   => :bad_tick("sites")
-  "sites a\n-1 heal"                   => :bad_tick("-1")
-  "sites a\n72057594037927936 heal"    => none
-  "sites a\n72057594037927937 heal"    => :bad_tick("72057594037927937")
-  "sites a\n99999999999999999999 heal" => :bad_tick("99999999999999999999")
-  "sites a\n2 heal\n1 heal"            => :out_of_order
-  "sites a\n1"                         => :bad_action
-  "sites a\n1 cut"                     => :bad_action
-  "sites a\n1 heal a"                  => :bad_action
-  "sites a\n1 load a"                  => :bad_action
-  "sites a b\n1 cut a"                 => :bad_link("a")
-  "sites a b\n1 cut a-"                => :bad_link("a-")
-  "sites a b\n1 cut a-a"               => :bad_link("a-a")
-  "sites a b\n1 cut a-b-a"             => :bad_link("a-b-a")
-  "sites a b\n1 join a-c"              => :unknown_site("c")
-  "sites a b\n1 load c ore"            => :unknown_site("c")
-  "sites a\n1 load a \u{1b}[2J"        => :unprintable
+  ""                                     => :no_sites
+  "sites"                                => :no_sites
+  "0 heal"                               => :no_sites
+  "sites rail-yard"                      => :bad_name("rail-yard")
+  "sites a b # north"                    => :comment_among_names
+  "sites pit#1 pit#2"                    => none
+  "sites a b a"                          => :repeated_name("a")
+  "sites a\nsites b"                     => :bad_tick("sites")
+  "sites a\n-1 heal"                     => :bad_tick("-1")
+  "sites a\n72057594037927936 heal"      => none
+  "sites a\n72057594037927937 heal"      => :bad_tick("72057594037927937")
+  "sites a\n99999999999999999999 heal"   => :bad_tick("99999999999999999999")
+  "sites a\n2 heal\n1 heal"              => :out_of_order
+  "sites a\n1"                           => :bad_action
+  "sites a\n1 cut"                       => :bad_action
+  "sites a\n1 heal a"                    => :bad_action
+  "sites a\n1 load a"                    => :bad_action
+  "sites a b\n1 cut a"                   => :bad_link("a")
+  "sites a b\n1 cut a-"                  => :bad_link("a-")
+  "sites a b\n1 cut a-a"                 => :bad_link("a-a")
+  "sites a b\n1 cut a-b-a"               => :bad_link("a-b-a")
+  "sites a b\n1 join a-c"                => :unknown_site("c")
+  "sites a b\n1 load c ore"              => :unknown_site("c")
+  "sites a\n1 load a \u{1b}[2J"          => :unprintable
+  "sites pit yard\r20 heal\r"            => :unprintable
+  "sites a b\n# A storm.\r1 cut a-b"     => :unprintable
+  "sites a\n1 load a ore\r2 load a slag" => :unprintable
 }
 
 expect parse("# The pit.\nsites pit\n\n1 dig") fails Mistake { line_number: 4, .. }
