@@ -65,6 +65,7 @@ const sample_lines: List<Text> = [
   "sites pit yard port",
   "0 cut pit-yard",
   "1 join pit-yard",
+  "# A storm.",
   "2 only yard-port",
   "3 only",
   "4 heal",
@@ -82,4 +83,28 @@ test "a remark at the end of a line never changes the plan" (remark: Remark) {
   var lines = copy sample_lines
   lines[each(0..sample_lines.size)] += each(" #", " # ", "\t#") + remark
   expect is_refused_or_read_as_sample(lines.join("\n"))
+}
+
+// These are all that Unicode counts as ending a line.
+const line_ends: List<Text> = [
+  "\n",
+  "\r\n",
+  "\r",
+  "\u{b}",
+  "\u{c}",
+  "\u{85}",
+  "\u{2028}",
+  "\u{2029}",
+]
+
+test "no line is lost or taken for part of another, however it ends" {
+  at = each(1..sample_lines.size)
+  ending = line_ends[each(0..line_ends.size)]
+  text = sample_lines[..at].join("\n") + ending + sample_lines[at..].join("\n")
+  expect is_refused_or_read_as_sample(text)
+}
+
+test "every control character in a label is refused, but for a tab" {
+  code = each(0..32)
+  expect (problem_in("sites a\n1 load a iron{Char(u8(code))}ore") is none) == (code == 9)
 }
