@@ -43,4 +43,6 @@ SPEC.md is a short brief. These are the readings that the program takes.
   by then, that would be a bug, and the command would panic rather than print a summary.
 - A site's name is one word that has no `-` and doesn't start with `#`. A comment needs a line of
   its own, and a `#` in a label is part of the label.
-- Spaces in a label are collapsed to one, and names and labels with control characters are refused.
+- Spaces and tabs in a label are collapsed to one space.
+- A plan's lines end in LF or CR LF. A line with any other control character inside it, apart from
+  a tab, is refused, even if it's a comment. So is one with a mark that changes the text's direction.

@@ -42,23 +42,22 @@ pub fn Problem.message(self) -> Text {
 pub fn parse(text: Str) -> Plan {
   var plan = Plan { names: [], steps: [] }
   for index, line in text.lines() {
-    words = line.words().list()
-    if words.is_empty() or words[0].starts_with("#") { continue }
-    plan.add_line(words) catch problem { fail Mistake { line_number: index + 1, problem } }
+    plan.add_line(line) catch problem { fail Mistake { line_number: index + 1, problem } }
   }
 
   if plan.names.is_empty() { fail Mistake { line_number: 1, problem: :no_sites } }
   plan
 }
 
-fn Plan.add_line(edit self, words: [Str]) {
-  require not words.is_empty()
-
-  // Names and labels are printed as they are.
-  if words.any(word => word.char_list().any(c => c.is_unsafe_to_print())) {
+fn Plan.add_line(edit self, line: Str) {
+  // Names and labels are printed as they are. And an editor may show such a character as the end
+  // of a line, so even in a comment it could hide a step.
+  if line.trim().char_list().any(c => c != '\t' and c.is_unsafe_to_print()) {
     fail Problem.unprintable
   }
 
+  words = line.words().list()
+  if words.is_empty() or words[0].starts_with("#") { return }
   if @names.is_empty() { @add_sites(words) } else { @add_step(words[0], words[1..]) }
 }
 
