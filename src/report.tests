@@ -1,0 +1,63 @@
+// What the report says of sites whose logs hold loads that aren't committed.
+import ./plan
+
+// The lines from the plan's last step on, without their ticks.
+fn ending_of(text: Str, seed: Int) -> List<Text> {
+  var lines = List<Text>()
+  play(plan.parse(text), seed, line => {
+    words = line.words().list()
+    if words.get(1) == ">" { lines.clear() }
+    is_stamped = words.first()?.to_int() is not none
+    if not words.is_empty() { lines.push(words[Int(is_stamped)..].join(" ")) }
+  })
+
+  lines.filter(line => not line.starts_with(">") and not line.starts_with("stall"))
+}
+
+// The leader, a, is cut off, and then adds a load that it can't commit.
+const stranded_load = """
+  sites a b c
+  0 only a-b
+  40 only
+  40 load a ore
+
+  """
+
+test "a load that's in a log but isn't committed is counted nowhere, and waits" (seed: Int) {
+  expect ending_of(stranded_load, seed) == [
+    "a steps down",
+    "leader: none since tick 40, no site can reach a majority",
+    "committed: 0 loads (known at a 0, b 0, c 0)",
+    "waiting at a: ore",
+  ]
+}
+
+test "a winner's log is counted in full, and a later one replaces it even if it's shorter" (
+  seed: Int,
+) {
+  text = stranded_load + "60 only b-c\n100 only\n120 only a-c"
+  expect ending_of(text, seed) == [
+    "a is elected, with 1 load in its log",
+    "a fetches the log from c, and now has 0 loads",
+    "a leads, in round 3",
+    "a commits #1 from a: ore",
+    "leader: a",
+    "committed: 1 load (known at a 1, b 0, c 1)",
+  ]
+}
+
+test "a winner fetches a load that its source never knew to be committed" (seed: Int) {
+  text = "sites a b c d e\n0 only a-b a-c\n40 only a-b\n40 load a ore\n60 only d-b d-e"
+  expect ending_of(text, seed) == [
+    "d is elected, with 0 loads in its log",
+    "d fetches the log from b, and now has 1 load",
+    "d leads, in round 2",
+    "d commits #1 from a: ore",
+    "leader: d",
+    "committed: 1 load (known at a 0, b 1, c 0, d 1, e 1)",
+  ]
+}
+
+test "a lone site is elected before it adds its load, though both take one tick" {
+  expect ending_of("sites a\n0 load a ore", 1).first() == "a is elected, with 0 loads in its log"
+}
