@@ -1,7 +1,7 @@
 // The rules in NOTES.md, tried on a whole mine while its links change. The link map and the loads
 // are tracked here too, so that the checks don't rely on the mine's own view of them.
 import random { Rng }
-import ./mine { Event, Mine }
+import ./mine { Event, Mine, Stall, StallReason }
 import ./network { Link }
 import ./replica { Ballot }
 
@@ -15,6 +15,7 @@ type Trial {
   links: List<Link>,
   entered: List<Entered> = [],
   committed: List<Text> = [],
+  stall: Stall? = none,  // What the events so far say.
 }
 
 fn link_between(a: Size, b: Size) -> Link {
@@ -51,6 +52,11 @@ fn Trial.has_majority(self, site: Size) -> Bool {
   2 * (1 + @links.count(((a, b)) => a == site or b == site)) > @site_count
 }
 
+fn Trial.votes_in(self, site: Size, leader: Size, ballot: Ballot) -> Bool {
+  voter = @mine.sites()[site]
+  @is_linked(site, leader) and voter.advert.follows(leader) and voter.replica.promised == ballot
+}
+
 fn Trial.sites_with_path_to(self, target: Size) -> Set<Size> {
   var found = Set.of([target])
   for _ in 0..@site_count {
@@ -62,15 +68,19 @@ fn Trial.sites_with_path_to(self, target: Size) -> Set<Size> {
   found
 }
 
-// Runs some ticks, and checks rules 2, 4 and 5 after each.
+// Runs some ticks. After each, it checks rules 2, 4 and 5, and what's reported of fetches and
+// stalls.
 fn Trial.run(edit self, ticks: Int) -> List<Event> {
   var events = List<Event>()
   for _ in 0..ticks {
+    candidates = @mine.sites().map(site => site.holds_office() and not site.is_leading())
     for event in @mine.step() {
+      if event is :fetched(site, _, _) { expect candidates[site] }
       @check_event(event)
       events.push(event)
     }
 
+    expect @stall?.reason == @reason_to_stall() and @mine.stall == @stall
     for site in @mine.sites() {
       for at, load in site.replica.committed_loads() { expect load.label == @committed[at] }
     }
@@ -79,7 +89,27 @@ fn Trial.run(edit self, ticks: Int) -> List<Event> {
   events
 }
 
+// A stall, as NOTES.md defines it.
+fn Trial.reason_to_stall(self) -> StallReason? {
+  sites = @mine.sites()
+  for leader in sites {
+    if not leader.is_leading() { continue }
+    voters = sites.count(site => @votes_in(site.me, leader.me, leader.replica.promised))
+    if 2 * (1 + voters) > @site_count { return none }
+  }
+
+  if sites.any(site => @has_majority(site.me)) { :electing } else { :no_majority }
+}
+
 fn Trial.check_event(edit self, event: Event) {
+  tick = @mine.now - 1
+  if event is :stalled(reason) {
+    expect @stall?.reason != reason
+    @stall = Stall { since: @stall?.since else tick, reason }
+  }
+
+  if event is :resumed(ticks) { expect @stall.take()?.since == tick - ticks }
+
   if event is :committed(_, position, load) {
     expect position == @committed.size and not @committed.has(load.label)
     expect @entered.has(Entered { site: load.origin, label: load.label })
@@ -190,11 +220,6 @@ test "while a leader keeps a bare majority, nothing that the other links do dist
 
 // A leader, its ballot, and a bare majority of the sites that vote for it.
 data Team { leader: Size, ballot: Ballot, voters: List<Size> }
-
-fn Trial.votes_in(self, site: Size, leader: Size, ballot: Ballot) -> Bool {
-  voter = @mine.sites()[site]
-  @is_linked(site, leader) and voter.advert.follows(leader) and voter.replica.promised == ballot
-}
 
 fn Trial.pick_team(self, edit rng: Rng) -> Team? {
   leader = try @mine.working_leader()
