@@ -98,9 +98,13 @@ pub proof fn committed_is_in_order(mine: Mine) {
 
 // The site that could commit a load now. A site that merely believes that it leads doesn't count.
 pub fn Mine.working_leader(self) -> SiteId? {
+  // The report never names a leader that's out of office, or cut off from a majority.
+  claim if result is some(leader) {
+    leader < @sites().size and @sites()[leader].is_leading() and @network.has_majority(leader)
+  }
+
   @sites().find_where(leader => {
-    leader.is_leading()
-      and is_majority(@sites().count(voter => @supports(voter, leader)), @sites().size)
+    leader.is_leading() and is_majority(@count_supporters(leader), @sites().size)
   })
 }
 
@@ -142,6 +146,17 @@ pub fn Mine.is_settled(self) -> Bool {
     and @sites().all(site => {
       site.replica.committed == @committed.size or not @network.reaches(site.me, leader)
     })
+}
+
+fn Mine.count_supporters(self, leader: Site) -> Int {
+  claim result <= range_list(0, @sites().size).count(to => @network.is_linked(leader.me, to))
+
+  var supporters = 0
+  for voter in @sites() {
+    if @supports(voter, leader) { supporters += 1 }
+  }
+
+  supporters
 }
 
 fn Mine.supports(self, voter: Site, leader: Site) -> Bool {

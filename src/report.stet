@@ -6,6 +6,9 @@ import ./plan { Action, Plan }
 // Prints a line for each step of the plan and each event, runs on until the mine has settled, and
 // ends with a summary.
 pub fn play(plan: Plan, seed: Int, print: fn(Str)) {
+  // What's proved of a settled mine is true of any that gets a summary.
+  claim before print_summary(_, _, _) { last Mine.is_settled returned true }
+
   names = plan.names
   var world = Mine(names.size, seed)
   for step in plan.steps {
