@@ -10,13 +10,20 @@ SPEC.md is a short brief. These are the readings that the program takes.
   sites to make more than half, counting itself.
 - **May a site that has a majority unseat a working leader?** The brief only forbids it to a site
   without one. Here nobody may, since two such sites could otherwise take turns forever.
-- **Is a leader "unseated" if it steps down by itself, just after a stall ends?** Not in the sense
-  of rule 3. A leader counts as working before it has heard from its voters, or they from it over a
-  link that has just come back. In those first 2 ticks, either may still give up for the earlier
-  silence. No timeout avoids that. To close it, "working" would have to mean that they've heard each
-  other, and stalls would be reported as longer.
+- **Is a leader "unseated" if it steps down by itself, though it has a majority?** Not in the sense
+  of rule 3. A voter counts toward a working leader as soon as their link is back, before they've
+  heard each other over it. For 2 ticks, either may still give up for the earlier silence. If the
+  leader needs that voter, it steps down. That can happen just after a stall ends, or to a leader
+  that has long been working, with no stall before it. No timeout avoids that. To close it,
+  "working" would have to mean that they've heard each other, and stalls would be reported as longer.
+- **Must a winner adopt loads that a later winner has already committed?** No, since it may not have
+  heard of that winner. Rule 2 covers the loads committed under its own ballot or an earlier one.
+  Whatever it adds after it has been overtaken, its own ballot can't commit.
 - **Do radios fail in one direction, and do sites crash?** "Fail in pairs" is read as: the link
   between a pair of sites fails, both ways. Sites never lose their memory.
+- **Must long quiet spells, or large mines, be quick?** Not here. Every tick and packet is
+  simulated, so a tick such as a Unix time is accepted, and takes half an hour or more to reach.
+  Skipping quiet ticks would change what each seed prints. README.md gives the costs.
 
 ## Rules that must always hold
 1. When the links settle and some site can reach a majority, leadership settles on such a site,
@@ -30,6 +37,9 @@ SPEC.md is a short brief. These are the readings that the program takes.
 ## Other rules
 - A site counts a neighbor as gone after more than 5 ticks without a new beacon. So a short outage
   is a stall but needs no election, and a leader that's cut off steps down a few ticks late.
+- A site goes by whom it has heard in that time, and the report goes by the links as they are. So
+  over flickering links, a site may be elected and commit loads during a stall, even one in which
+  no site can reach a majority.
 - Loads from one site are committed in the order they were entered. Two loads with the same label
   are two loads.
 - The leader sends its log only over direct links. A site that's further away gets its loads

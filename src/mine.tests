@@ -1,5 +1,5 @@
 import ./election { Advert }
-import ./replica { Ballot, Status }
+import ./replica { Ballot, Piece, Status }
 import ./site { Beacon }
 
 fn Mine.run(edit self, ticks: Int) -> List<Event> {
@@ -140,4 +140,36 @@ test "a leader that trades one voter for another may step down just after the st
   expect mine.working_leader() == 0
   expect mine.settle()
     is [:resigned(0), :stalled(:electing), :elected(0, 0), :leads(0, 2), :resumed(_)]
+}
+
+// The same can happen with no stall before it, as the new voter hasn't yet missed the leader.
+test "a settled leader that's left with a voter whose link has only just come back may step down" {
+  var mine = Mine(3, 52)
+  _ = mine.run(100)
+  mine.change_links(:cut([(0, 2)]))
+  expect mine.run(2).is_empty()
+
+  mine.change_links(:only([(0, 2)]))
+  expect mine.run(2).is_empty() and mine.working_leader() == 0
+  expect mine.settle()
+    is [:resigned(0), :stalled(:electing), :elected(0, 0), :leads(0, 2), :resumed(_)]
+}
+
+test "a site that hears a majority only in turns may commit a load, though the stall goes on" {
+  var mine = Mine(5, 6), events = List<Event>()
+  mine.enter_load(0, "a")
+  for turn in 0..50 {
+    mine.change_links(:only([(0, 1 + turn % 2)]))
+    events.append(mine.run(2))
+  }
+
+  expect mine.labels() == "a" and mine.stall == Stall { since: 0, reason: :no_majority }
+  expect events.count(event => event is :stalled(_)) == 1
+}
+
+test "a later ballot's log that comes to a leader unasked isn't reported as a fetch" {
+  var mine = led_by_first(3, [1, 2], 1), events = List<Event>()
+  piece = Piece { ballot: Ballot { round: 4, site: 2 }, start: 0, loads: [], committed: 0 }
+  mine.deliver(Packet { from: 2, to: 0, message: :log(piece) }, edit events)
+  expect mine.sites()[0].replica.log_ballot == piece.ballot and events.is_empty()
 }
