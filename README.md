@@ -38,7 +38,11 @@ Blank lines and lines that start with `#` are skipped. Every link works at first
 A packet takes 1 to 3 ticks, as `--seed` chooses, so the same plan and seed give the same output.
 The run goes on until the mine has settled, and ends with the leader, the count of committed loads
 and any that still wait. It exits with 0, even in a stall, or with 2 for a plan that it can't read.
-Every tick is simulated: four sites run about a million ticks a second, and 100 sites about 400.
+
+Every tick is simulated: four sites run up to a million ticks a second, and 100 sites 100 to 400.
+With 200 sites, even an empty plan can take a minute. A backlog of loads is sent whole, each tick,
+to each neighbor that lacks it. So 5,000 waiting loads on 40 sites need 850 MB, and 80,000 that are
+stuck behind flickering links take 25 seconds on four.
 
 ## How it works
 Each tick, every site sends its neighbors a beacon.
@@ -82,12 +86,13 @@ For the mine (src/mine.stet):
 - The network delivers only packets that a site has sent.
 - After each tick, the mine's list of committed loads has all that any site knows to be committed,
   and nothing else. Its list of waiting loads has just the others that were entered, in order.
+- A site that it calls the working leader holds office, leads, and has links to a majority.
 
 ## What's checked on every run
 Before it prints the summary, the command checks that the mine has settled, and panics if it hasn't.
 That means that no site would change its advert, that linked sites know of the same loads, and that
-any site in office is a working leader that has committed all it knows of. Of a mine that passes the
-check, it's proved that:
+any site in office is a working leader that has committed all it knows of. It's proved that no
+summary is printed without that check, and that in a mine that passes it:
 
 - If some site can reach a majority, then exactly one site holds office. It can reach a majority,
   and it leads (1).
@@ -97,11 +102,11 @@ check, it's proved that:
 - **That the mine does settle, and in time.** This is tried under random link changes on up to 16
   sites, on every change between two link maps of four sites, on long chains of up to 61 sites with
   every packet as slow as it can be, and on one mine of 151.
-- **That a leader and its voters don't go silent while their links work.** With that, a leader that
-  keeps the links to a majority of its voters is never disturbed. This is tried on up to seven
-  sites, for a leader that has long been settled and for one that has only just begun. One that has
-  just begun is safe at once if it has heard its voters over steady links. Otherwise it's safe if it
-  and they last 2 more ticks (see NOTES.md).
+- **That a leader and its voters don't go silent while their links work.** With that, a leader is
+  never disturbed while it keeps its links to a majority of voters that it has heard over steady
+  links. If it needs a voter that's new, or whose link has only just come back, it's safe only once
+  they've lasted 2 more ticks, however long it has led (see NOTES.md). This is tried on up to seven
+  sites, for a leader that has long been settled and for one that has only just begun.
 - That a site hands the election the adverts that it has lately heard, and sends what its neighbors
   lack.
 - The network's delays and cuts, the reading of plans, and the report: which events and stalls it
