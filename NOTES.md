@@ -1,7 +1,10 @@
 # Notes
 
 ## Open questions
-SPEC.md is a short brief. These are the readings that the program takes.
+None.
+
+## Settled questions
+SPEC.md is a short brief. The owner has confirmed each of these readings.
 
 - **What is a "working leader"?** One that has fetched the best log, and has a majority of the
   sites, itself included, linked to it, following it and promised to its ballot. A stall is any time
@@ -30,9 +33,19 @@ SPEC.md is a short brief. These are the readings that the program takes.
    however stale its log is.
 2. A winner adopts every committed load before it adds any.
 3. A site without a majority never unseats a working leader.
-4. A committed load is never lost, changed or moved, and no two sites disagree about one.
+4. However the log travels, a committed load is never lost, changed or moved, and no two sites
+   disagree about one.
 5. No load is committed twice, and none is made up.
 6. Once the links settle, every load whose site has some path to the leader is committed.
+7. Once the links settle, any two sites with a path between them know of the same committed loads,
+   even in a stall.
+8. A tally never leaves out a load that was committed before it was asked, and never counts one that
+   isn't committed. It counts the first so many committed loads, with none skipped.
+9. A tally counts every load that was entered at its own site before it, and none entered there
+   after it.
+10. Once the links settle, every tally whose site has some path to the leader is answered.
+11. A tally is answered once at most, and one site's tallies in the order asked.
+12. Neither a tally nor the traveling log causes an election or a stall.
 
 ## Other rules
 - A site counts a neighbor as gone after more than 5 ticks without a new beacon. So a short outage
@@ -42,15 +55,23 @@ SPEC.md is a short brief. These are the readings that the program takes.
   no site can reach a majority.
 - Loads from one site are committed in the order they were entered. Two loads with the same label
   are two loads.
-- The leader sends its log only over direct links. A site that's further away gets its loads
-  committed, but its own log stays stale until it has a link to a leader, or is elected.
+- A site that follows a leader gets the log from that leader. Any other gets it from its neighbors,
+  when they differ from it on how much is committed. The log then comes whole, with any end that
+  isn't committed yet. So a winner has often caught up before it's elected, and has nothing to fetch.
+- Any log that reaches a winner before it leads, and improves its own, is reported as a fetch.
+- A tally needs a leader and a majority after it's asked. Once it has had them, its answer can come
+  from any neighbor, even in a stall.
+- A tally isn't a load. It has no `#` number and no `commits` or `waiting` line, and is in no count
+  of loads.
+- A tick's answers come after all its `commits` lines, in the order that the sites are listed.
 - A site that's left with a promise to a failed candidate gets the log, but can't vote. If the
   leader comes to need that vote, it stays in office and leads again in a new round, after a short
   stall.
 - A run starts in a stall, since nobody has been elected yet.
 - A plan's actions take effect before the rest of their tick, in the order they're written.
-- A run ends 60 ticks, plus 3 for each site, after the plan's last line. If the mine hadn't settled
-  by then, that would be a bug, and the command would panic rather than print a summary.
+- A run lasts 60 ticks, plus 3 for each site, after the plan's last line, and then until the mine has
+  settled. If that took more than another 9 for each site, it would be a bug, and the command would
+  panic rather than print a summary.
 - A site's name is one word that has no `-` and doesn't start with `#`. A comment needs a line of
   its own, and a `#` in a label is part of the label.
 - Spaces and tabs in a label are collapsed to one space.
