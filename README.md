@@ -38,6 +38,7 @@ Blank lines and lines that start with `#` are skipped. Every link works at first
 A packet takes 1 to 3 ticks, as `--seed` chooses, so the same plan and seed give the same output.
 The run goes on until the mine has settled, and ends with the leader, the count of committed loads
 and any that still wait. It exits with 0, even in a stall, or with 2 for a plan that it can't read.
+`--summary` prints just that ending.
 
 Every tick is simulated: four sites run up to a million ticks a second, and 100 sites 100 to 400.
 With 200 sites, even an empty plan can take a minute. A backlog of loads is sent whole, each tick,

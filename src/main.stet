@@ -10,6 +10,7 @@ import ./report
 data Options {
   file: cli.File?,  // the plan, or standard input if it's left out
   seed: Int = 1,    // chooses the radio delays
+  summary: Bool,    // print just the summary
 }
 
 Options is cli.Cli { file as "PLAN", seed as "--seed N" }
@@ -26,6 +27,6 @@ fn main() -> u8 {
     return refuse("line {mistake.line_number}: {mistake.problem.message()}")
   }
 
-  report.play(parsed, options.seed, line => Console.print(line))
+  report.play(parsed, options.seed, options.summary, line => Console.print(line))
   0
 }

@@ -13,6 +13,15 @@ test "the storm example prints what's recorded beside it" with scenarios {
   })
 }
 
+test "--summary prints just what follows the blank line" with scenarios {
+  with_tool(() => {
+    write_file("storm.plan", storm_plan)
+    output = storm_output.utf8_lossy()
+    (_, some(summary)) = output.cut_text("\n\n") else panic("there's no blank line")
+    expect run_command("--summary storm.plan") == CommandResult { stdout: summary }
+  })
+}
+
 test "another seed changes the timing, but not the outcome" with scenarios {
   with_tool(() => {
     output = run_command("--seed 2", input: storm_plan.utf8_lossy()).stdout

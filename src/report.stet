@@ -3,12 +3,18 @@ import ./mine { Event, Mine, StallReason }
 import ./network { Link }
 import ./plan { Action, Plan }
 
-// Prints a line for each step of the plan and each event, runs on until the mine has settled, and
-// ends with a summary.
-pub fn play(plan: Plan, seed: Int, print: fn(Str)) {
+// Prints the story of a run, unless only the summary is wanted, and then the summary.
+pub fn play(plan: Plan, seed: Int, is_summary_only: Bool, print: fn(Str)) {
   // What's proved of a settled mine is true of any that gets a summary.
   claim before print_summary(_, _, _) { last Mine.is_settled returned true }
 
+  world = run(plan, seed, line => if not is_summary_only { print(line) })
+  if not is_summary_only { print("") }
+  print_summary(world, plan.names, print)
+}
+
+// Prints a line for each step of the plan and each event, and runs on until the mine has settled.
+fn run(plan: Plan, seed: Int, print: fn(Str)) -> Mine {
   names = plan.names
   var world = Mine(names.size, seed)
   for step in plan.steps {
@@ -22,9 +28,7 @@ pub fn play(plan: Plan, seed: Int, print: fn(Str)) {
 
   run_until(world.now + mine.settling_ticks(names.size), edit world, names, print)
   if not world.is_settled() { panic("the mine should have settled by tick {world.now}") }
-
-  print("")
-  print_summary(world, names, print)
+  world
 }
 
 fn run_until(end: Int, edit world: Mine, names: [Text], print: fn(Str)) {

@@ -4,7 +4,7 @@ import ./plan
 // The lines from the plan's last step on, without their ticks.
 fn ending_of(text: Str, seed: Int) -> List<Text> {
   var lines = List<Text>()
-  play(plan.parse(text), seed, line => {
+  play(plan.parse(text), seed, false, line => {
     words = line.words().list()
     if words.get(1) == ">" { lines.clear() }
     is_stamped = words.first()?.to_int() is not none
