@@ -7,17 +7,17 @@ rules on a simulated network, and prints leaders, stalls and committed loads.
     stet build
     tmp/main examples/storm.plan
 
-In this part of the output, the port wins with an empty log. Lines with `>` repeat the plan.
+In this part of the output, the port wins, though it missed two loads. They reach it from its new
+neighbors while it's being elected. Lines with `>` repeat the plan.
 
        60  > only port-crusher port-yard
        60  stall: no working leader yet
        62  > load port train 103, 8050 t
        64  pit steps down
-       67  port is elected, with 0 loads in its log
-       75  port fetches the log from crusher, and now has 2 loads
-       75  port leads, in round 2
-       75  stall ends after 15 ticks
-       78  port commits #3 from port: train 103, 8050 t
+       66  port is elected, with 2 loads in its log
+       71  port leads, in round 2
+       71  stall ends after 11 ticks
+       75  port commits #3 from port: train 103, 8050 t
 
 ## Plans
 A plan comes from the named file, or from standard input:
@@ -54,6 +54,7 @@ Each tick, every site sends its neighbors a beacon.
 - **Catching up** (src/replica.stet). As in Paxos, the winner takes a new ballot, collects promises
   from a majority and fetches the best of their logs. Only then does it add loads.
 - **Loads** (src/loads.stet) pass from neighbor to neighbor until they find the leader.
+  Once they're committed, the log comes back the same way, even in a stall.
 
 src/site.stet joins those into one site's rules. src/cluster.stet holds all the sites, and
 src/mine.stet runs them on the network.

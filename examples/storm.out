@@ -11,22 +11,20 @@
    60  stall: no working leader yet
    62  > load port train 103, 8050 t
    64  pit steps down
-   67  port is elected, with 0 loads in its log
-   75  port fetches the log from crusher, and now has 2 loads
-   75  port leads, in round 2
-   75  stall ends after 15 ticks
-   78  port commits #3 from port: train 103, 8050 t
+   66  port is elected, with 2 loads in its log
+   71  port leads, in round 2
+   71  stall ends after 11 ticks
+   75  port commits #3 from port: train 103, 8050 t
   120  > only pit-crusher yard-port
   120  stall: no site can reach a majority
   123  port steps down
   125  > load pit train 104, 8100 t
   160  > heal
   160  stall: no working leader yet
-  164  pit is elected, with 2 loads in its log
-  171  pit fetches the log from port, and now has 3 loads
+  167  pit is elected, with 3 loads in its log
   171  pit leads, in round 3
   171  stall ends after 51 ticks
-  176  pit commits #4 from pit: train 104, 8100 t
+  174  pit commits #4 from pit: train 104, 8100 t
 
 leader: pit
 committed: 4 loads (known at pit 4, crusher 4, yard 4, port 4)

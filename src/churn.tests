@@ -142,10 +142,17 @@ fn Trial.churn(edit self, edit rng: Rng, kept: [Link], maps: Int = 20) -> List<E
   events
 }
 
-// Leaves the links alone, and checks rules 1 and 6. Returns the leader.
+// Leaves the links alone, and checks rules 1, 6 and 7. Returns the leader.
 fn Trial.settle(edit self) -> Size? {
   _ = @run(mine.settling_ticks(@site_count))
+  for _ in 0..mine.spreading_ticks(@site_count) {
+    if @mine.is_settled() { break }
+    expect @run(1).is_empty()
+  }
+
   expect @mine.is_settled()
+  known = @mine.sites().map(site => site.replica.committed)
+  expect @links.all(((a, b)) => known[a] == known[b])
   expect @run(20).is_empty()
 
   in_office = @mine.sites().filter(site => site.holds_office()).map(site => site.me)

@@ -7,7 +7,7 @@ import ./loads { Load }
 import ./network { LinkChange, Network }
 import ./quorum { SiteId, is_majority }
 import ./replica { Replica }
-import ./settled
+import ./settled { Known }
 import ./site { Packet, Site }
 
 pub type StallReason = no_majority | electing
@@ -52,9 +52,14 @@ pub fn Mine.new(site_count: Size, seed: Int) -> Mine {
 
 pub fn Mine.sites(self) -> [Site] { @cluster.sites }
 
-// How long after the last change the mine should have settled. That allows for a few elections in a
-// row, and for a load that has to pass through every site. It isn't proved, so each run checks it.
+// How long after the last change the commits should be over. That allows for a few elections in a
+// row, and for a load that has to pass through every site.
 pub fn settling_ticks(site_count: Size) -> Int { 60 + network.max_delay * site_count }
+
+// How much longer the commits may take to reach every site. To cross one link they can need three
+// packets: a beacon, a better log in return, and then the commits. Neither time is proved, so each
+// run checks that the mine has settled.
+pub fn spreading_ticks(site_count: Size) -> Int { 3 * network.max_delay * site_count }
 
 pub fn Mine.change_links(edit self, change: LinkChange) { @network.change(change) }
 
@@ -108,8 +113,8 @@ pub fn Mine.working_leader(self) -> SiteId? {
   })
 }
 
-// Whether nothing is left to happen: the election is over, the loads have spread, and any winner is
-// working, has committed all that it knows of, and has told its neighbors.
+// Whether nothing is left to happen: the election is over, the loads and the commits have spread,
+// and any winner is working and has committed all that it knows of.
 pub fn Mine.is_settled(self) -> Bool {
   // Rule 1. If some site can reach a majority, then such a site leads, and no other holds office.
   claim if result and any site in @sites() { @network.has_majority(site.me) } {
@@ -127,9 +132,20 @@ pub fn Mine.is_settled(self) -> Bool {
     }
   }
 
-  known = @sites().map(site => site.inbox.counts())
+  // Rule 7. Any two sites with a path between them know of the same committed loads.
+  claim every path: List<SiteId> {
+    if result and @network.is_path(path) {
+      @sites()[path[0]].replica.committed_loads()
+        == @sites()[path[path.size - 1]].replica.committed_loads()
+    }
+  }
+
+  known = @sites().map(site => {
+    Known { heard_of: site.inbox.counts(), committed: site.replica.committed }
+  })
+
   if not settled.is_election_over(@sites().map(site => site.advert), @network) { return false }
-  if not settled.have_loads_spread(known, @network) { return false }
+  if not settled.has_news_spread(known, @network) { return false }
 
   leader = @sites().find_where(site => site.holds_office()) else return true
   proof committed_is_in_order(self)
@@ -142,10 +158,8 @@ pub fn Mine.is_settled(self) -> Bool {
   // The counts needn't be equal, since a load can reach a log and never reach that site's inbox.
   committed = loads.count_by_origin(@committed, known.size)
   @working_leader() == leader
-    and (every origin, count in known[leader] { count <= committed[origin] })
-    and @sites().all(site => {
-      site.replica.committed == @committed.size or not @network.reaches(site.me, leader)
-    })
+    and (every origin, count in known[leader].heard_of { count <= committed[origin] })
+    and known[leader].committed == @committed.size
 }
 
 fn Mine.count_supporters(self, leader: Site) -> Int {

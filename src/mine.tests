@@ -33,8 +33,9 @@ test "a leader that keeps one link but loses its majority gives way to the hub" 
 test "a stale hub is elected, fetches, leads and only then commits" (seed: Int) {
   var mine = led_by_first(4, [1, 2], seed)
   mine.enter_load(0, "old")
-  _ = mine.settle()
 
+  // The leader is cut off before it can tell of its commit, so nobody passes that load on.
+  while mine.committed.is_empty() { _ = mine.step() }
   mine.change_links(:only([(3, 1), (3, 2)]))
   mine.enter_load(3, "new")
   match mine.settle() {
@@ -49,6 +50,41 @@ test "a stale hub is elected, fetches, leads and only then commits" (seed: Int) 
     ] => expect mine.labels() == "old new"
     else => panic("the events are out of order")
   }
+}
+
+fn Mine.known(self) -> List<Size> { @sites().map(site => site.replica.committed) }
+
+test "a site that's far from the leader learns that its load was committed" (seed: Int) {
+  var mine = led_by_first(6, [1, 2, 3], seed)
+  mine.change_links(:join([(3, 4), (4, 5)]))
+  mine.enter_load(5, "a")
+  expect mine.settle() is [:committed(0, 0, _)]
+  expect mine.known() == [1, 1, 1, 1, 1, 1]
+}
+
+test "committed loads travel in a stall" (seed: Int) {
+  var mine = led_by_first(6, [1, 2, 3], seed)
+  mine.enter_load(0, "a")
+  _ = mine.settle()
+
+  mine.change_links(:only([(3, 4), (4, 5)]))
+  expect mine.settle() == [:stalled(:no_majority), :resigned(0)]
+  expect mine.known() == [1, 1, 1, 1, 1, 1]
+}
+
+test "a commit that only an old leader knows of reaches a site with a later ballot's log" (
+  seed: Int,
+) {
+  var mine = led_by_first(4, [1, 2], seed)
+  mine.enter_load(0, "a")
+  while mine.committed.is_empty() { _ = mine.step() }
+  mine.change_links(:only([(3, 1), (3, 2)]))
+  while not mine.sites()[3].is_leading() { _ = mine.step() }
+  expect mine.known() == [1, 0, 0, 0]
+
+  mine.change_links(:only([(0, 3)]))
+  _ = mine.settle()
+  expect mine.known() == [1, 0, 0, 1] and mine.is_settled()
 }
 
 test "the two ends of a chain don't fight over the middle" (seed: Int) {
@@ -114,7 +150,7 @@ test "a mine hasn't settled while it has a majority but no working leader" (seed
   expect mine.is_settled()
 }
 
-test "a mine hasn't settled while a load is on its way, or a neighbor hasn't heard of it" (
+test "a mine hasn't settled while a load is on its way, or a site hasn't heard of its commit" (
   seed: Int,
 ) {
   var mine = led_by_first(5, [1, 2], seed)
@@ -123,7 +159,7 @@ test "a mine hasn't settled while a load is on its way, or a neighbor hasn't hea
   expect mine.is_settled()
 
   mine.enter_load(4, "a")
-  while mine.sites()[1].replica.committed == 0 {
+  while mine.known().has(0) {
     expect not mine.is_settled()
     _ = mine.step()
   }

@@ -27,8 +27,16 @@ fn run(plan: Plan, seed: Int, print: fn(Str)) -> Mine {
   }
 
   run_until(world.now + mine.settling_ticks(names.size), edit world, names, print)
-  if not world.is_settled() { panic("the mine should have settled by tick {world.now}") }
+  run_until_settled(edit world, names, print)
   world
+}
+
+fn run_until_settled(edit world: Mine, names: [Text], print: fn(Str)) {
+  deadline = world.now + mine.spreading_ticks(names.size)
+  while not world.is_settled() {
+    if world.now >= deadline { panic("the mine should have settled by tick {deadline}") }
+    run_until(world.now + 1, edit world, names, print)
+  }
 }
 
 fn run_until(end: Int, edit world: Mine, names: [Text], print: fn(Str)) {

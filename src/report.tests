@@ -61,3 +61,12 @@ test "a winner fetches a load that its source never knew to be committed" (seed:
 test "a lone site is elected before it adds its load, though both take one tick" {
   expect ending_of("sites a\n0 load a ore", 1).first() == "a is elected, with 0 loads in its log"
 }
+
+// A plan needs many elections, each cut off at just the right tick, to make a run last longer.
+test "a run that hasn't settled at its usual end goes on until it has" (seed: Int) {
+  parsed = plan.parse("sites a b c\n0 only a-b b-c")
+  var world = run(parsed, seed, _ => {})
+  world.enter_load(2, "ore")
+  run_until_settled(edit world, parsed.names, _ => {})
+  expect world.sites().all(site => site.replica.committed == 1)
+}

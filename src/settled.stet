@@ -46,8 +46,12 @@ fn would_repeat(me: SiteId, adverts: [Advert], network: Network) -> Bool {
   election.next_advert(me, heard) == adverts[me]
 }
 
-// Whether any two sites that are linked know of the same loads.
-pub fn have_loads_spread(known: [List<Size>], network: Network) -> Bool {
+// How much a site knows: how many loads it has heard of from each origin, and how many are
+// committed.
+pub data Known { heard_of: List<Size>, committed: Size }
+
+// Whether any two sites that are linked know as much as each other.
+pub fn has_news_spread(known: [Known], network: Network) -> Bool {
   require known.size == network.site_count
   claim every path: List<SiteId> {
     if result and network.is_path(path) { known[path[0]] == known[path[path.size - 1]] }

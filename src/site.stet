@@ -320,10 +320,22 @@ fn Site.broadcast(self, edit packets: List<Packet>) {
     theirs = @fresh(contact) else continue
     lacking = @inbox.beyond(theirs.known_loads)
     if not lacking.is_empty() { packets.push(@packet(peer, :loads(lacking))) }
-    if @is_leading() and @replica.piece_for(theirs.status) is some(piece) {
+    if @offers_log(theirs) and @replica.piece_for(theirs.status) is some(piece) {
       packets.push(@packet(peer, :log(piece)))
     }
   }
+}
+
+// A leader offers its log to all its neighbors. Other sites pass on what's committed, to those that
+// have no leader to get it from.
+//
+// The neighbor may be the one that knows of more commits. If its log is older, it has to take this
+// one before it can send them back. And a log always goes whole: cut off at its last known commit,
+// it could replace one that holds a vote for a later commit.
+fn Site.offers_log(self, neighbor: Beacon) -> Bool {
+  @is_leading()
+    or (neighbor.advert.stance is not :follows(_)
+      and neighbor.status.committed != @replica.committed)
 }
 
 fn Site.beacon(self) -> Beacon {

@@ -146,6 +146,21 @@ test "on the slowest radios, a run is long enough for a load to pass through eve
   expect sites[60].inbox.beyond(List.filled(61, Size(0))) == [load]
 }
 
+// Each site's log is longer than the last one's, so the commit has to wait at each link for it.
+test "on the slowest radios, a run is long enough for a commit to pass through every site" {
+  set_time_limit(120s)
+  var sites = new_sites(61), log = List<Load>()
+  for edit site in sites {
+    log.push(Load { origin: 60, number: site.me, label: "a" })
+    ballot = Ballot { round: 1, site: 60 }
+    piece = Piece { ballot, start: 0, loads: log, committed: Int(site.me == 0) }
+    _ = site.receive(Packet { from: 60, to: site.me, message: :log(piece) })
+  }
+
+  run_slowly(edit sites, mine.spreading_ticks(61), (low, high) => high == low + 1)
+  expect sites.all(site => site.committed_labels() == "a")
+}
+
 type SiteCount = Int where 2 <= it <= 5
 
 // This network is worse than the command's. It loses packets in one direction, repeats them, and
