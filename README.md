@@ -53,7 +53,7 @@ Each tick, every site sends its neighbors a beacon.
   as long as they hear it in office, and it stays for as long as a majority backs it.
 - **Catching up** (src/replica.stet). As in Paxos, the winner takes a new ballot, collects promises
   from a majority and fetches the best of their logs. Only then does it add loads.
-- **Loads** (src/loads.stet) pass from neighbor to neighbor until they find the leader.
+- **Loads** (src/entries.stet) pass from neighbor to neighbor until they find the leader.
   Once they're committed, the log comes back the same way, even in a stall.
 
 src/site.stet joins those into one site's rules. src/cluster.stet holds all the sites, and

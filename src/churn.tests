@@ -82,7 +82,7 @@ fn Trial.run(edit self, ticks: Int) -> List<Event> {
 
     expect @stall?.reason == @reason_to_stall() and @mine.stall == @stall
     for site in @mine.sites() {
-      for at, load in site.replica.committed_loads() { expect load.label == @committed[at] }
+      for at, load in site.replica.committed_entries() { expect load.label == @committed[at] }
     }
   }
 

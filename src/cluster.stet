@@ -5,14 +5,14 @@
 // way in which packets can be lost, repeated, delayed or reordered.
 part proofs/agreement, proofs/cluster, proofs/team
 
-import ./loads { Load }
+import ./entries { Entry }
 import ./quorum { SiteId }
 import ./replica { Ballot, Piece, Replica, Status }
 import ./site { Packet, Site }
 
 pub type Cluster {
   pub readonly sites: List<Site>,
-  pub readonly entered: List<Load> = [],        // The sites can't see this.
+  pub readonly entered: List<Entry> = [],       // The sites can't see this.
   pub readonly past: ProofOnly<List<Replica>>,  // Every state that any replica has been in.
   pub readonly sent: ProofOnly<List<Packet>> = proof_only([]),
 }
@@ -21,26 +21,26 @@ pub type Cluster {
   claim every packet in @sent { is_genuine(packet, @past) }
   claim every site in @sites { has_heard_truth(site, @past) }
 
-  // A site numbers the loads that are entered there, and keeps them. There are no others.
-  claim loads.is_in_order(@entered)
-  claim every load in @entered {
-    load.origin < @sites.size and @sites[load.origin].inbox.has(load)
+  // A site numbers the entries that are entered there, and keeps them. There are no others.
+  claim entries.is_in_order(@entered)
+  claim every entry in @entered {
+    entry.origin < @sites.size and @sites[entry.origin].inbox.has(entry)
   }
   claim every site in @sites {
-    site.inbox.count(site.me) == loads.count_from(site.me, @entered)
+    site.inbox.count(site.me) == entries.count_from(site.me, @entered)
   }
   claim every site in @sites {
-    every load: Load {
-      if site.inbox.has(load) { @entered.has(load) }
+    every entry: Entry {
+      if site.inbox.has(entry) { @entered.has(entry) }
     }
   }
   claim every packet in @sent {
-    if packet.message is :loads(offered) { loads.are_among(offered, @entered) }
+    if packet.message is :entries(offered) { entries.are_among(offered, @entered) }
   }
 
-  // Rule 5. Every log has only loads that were entered, each once, and each site's in order.
+  // Rule 5. Every log has only entries that were entered, each once, and each site's in order.
   claim every state in @past {
-    loads.are_among(state.log, @entered) and loads.is_in_order(state.log)
+    entries.are_among(state.log, @entered) and entries.is_in_order(state.log)
   }
 
   // The past has each replica as it is now, and forgets nothing.
@@ -102,9 +102,9 @@ pub spec fn has_lost_touch(site: Site, team: Team) -> Bool {
   }
 }
 
-// Rule 4. No two sites ever hold different committed loads at the same position, even at different
-// times.
-pub proof fn committed_loads_agree(cluster: Cluster, a: Replica, b: Replica, at: Size) {
+// Rule 4. No two sites ever hold different committed entries at the same position, even at
+// different times.
+pub proof fn committed_entries_agree(cluster: Cluster, a: Replica, b: Replica, at: Size) {
   require cluster.past.has(a), cluster.past.has(b), at < a.committed, at < b.committed
   claim a.log[at] == b.log[at]
 
@@ -113,9 +113,14 @@ pub proof fn committed_loads_agree(cluster: Cluster, a: Replica, b: Replica, at:
   if b.log_ballot < a.log_ballot { later_log_has_it(replicas, cluster.past, b, a, at) }
 }
 
-// Rule 2. A leader, which is the only kind of site that can add a load, holds every load that was
-// committed under its ballot or an earlier one, each in its place.
-pub proof fn leader_has_committed_loads(cluster: Cluster, site: SiteId, other: Replica, at: Size) {
+// Rule 2. A leader, which is the only kind of site that can add an entry, holds every entry that
+// was committed under its ballot or an earlier one, each in its place.
+pub proof fn leader_has_committed_entries(
+  cluster: Cluster,
+  site: SiteId,
+  other: Replica,
+  at: Size,
+) {
   require site < cluster.sites.size, cluster.sites[site].replica.is_leading()
   require cluster.past.has(other), other.log_ballot <= cluster.sites[site].replica.log_ballot
   require at < other.committed
@@ -128,8 +133,8 @@ pub proof fn leader_has_committed_loads(cluster: Cluster, site: SiteId, other: R
   }
 }
 
-// Rule 5, spelled out. No log has a load twice, or has two from one site the wrong way round.
-pub proof fn loads_are_logged_once_and_in_order(
+// Rule 5, spelled out. No log has an entry twice, or has two from one site the wrong way round.
+pub proof fn entries_are_logged_once_and_in_order(
   cluster: Cluster,
   state: Replica,
   first: Size,
@@ -143,8 +148,8 @@ pub proof fn loads_are_logged_once_and_in_order(
     }
   }
 
-  loads.numbers_rise(state.log)
-  loads.numbers_rise(cluster.entered)
+  entries.numbers_rise(state.log)
+  entries.numbers_rise(cluster.entered)
 }
 
 pub fn Cluster.new(site_count: Size) -> Cluster {
@@ -157,10 +162,10 @@ pub fn Cluster.new(site_count: Size) -> Cluster {
 pub fn Cluster.enter_load(edit self, me: SiteId, label: Str) {
   claim @sent == old @sent, @sites.size == old @sites.size
   claim @entered.size == old @entered.size + 1, (old @entered).is_prefix_of(@entered)
-  claim @entered.last() is some(load) and load.origin == me and load.label == label
+  claim @entered.last() is some(entry) and entry.origin == me and entry.label == label
 
-  load = @sites[me].enter_load(label)
-  @entered.push(load)
+  entry = @sites[me].enter_load(label)
+  @entered.push(entry)
 }
 
 pub fn Cluster.tick(edit self, me: SiteId) -> List<Packet> {
@@ -205,7 +210,7 @@ pub fn Cluster.deliver(edit self, take packet: Packet) -> Packet? {
 
   me = packet.to
   spec message = packet.message
-  proof loads.numbers_rise(@entered)
+  proof entries.numbers_rise(@entered)
   reply = @sites[me].receive(packet)
   spec next = @sites[me].replica
   proof if message is :log(piece) { piece_is_sound(replicas_of(old @sites), @past, next, piece) }

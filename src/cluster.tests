@@ -17,5 +17,5 @@ test "a cluster can commit a load, and hand it to the next leader" {
 
   cluster.run(30, [1, 2])
   expect cluster.sites[1].is_leading()
-  expect cluster.sites[1].replica.log == [Load { origin: 0, number: 0, label: "a" }]
+  expect cluster.sites[1].replica.log == [Entry { origin: 0, number: 0, label: "a" }]
 }

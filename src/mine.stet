@@ -3,7 +3,7 @@
 part proofs/mine
 
 import ./cluster { Cluster }
-import ./loads { Load }
+import ./entries { Entry }
 import ./network { LinkChange, Network }
 import ./quorum { SiteId, is_majority }
 import ./replica { Replica }
@@ -17,7 +17,7 @@ pub type Event =
   | fetched(site: SiteId, source: SiteId, log_size: Size)
   | leads(site: SiteId, round: Size)
   | resigned(site: SiteId)
-  | committed(site: SiteId, position: Size, load: Load)
+  | committed(site: SiteId, position: Size, entry: Entry)
   | stalled(StallReason)
   | resumed(stalled_ticks: Int)
 
@@ -26,7 +26,7 @@ pub data Stall { since: Size, reason: StallReason }
 pub type Mine {
   pub readonly cluster: Cluster,
   pub readonly now: Size = 0,
-  pub readonly committed: List<Load> = [],
+  pub readonly committed: List<Entry> = [],
   pub readonly stall: Stall? = none,
   network: Network,
 }
@@ -42,7 +42,7 @@ pub type Mine {
   claim every method { (old @committed).is_prefix_of(@committed) }
   claim every method except [enter_load] { @cluster.entered == old @cluster.entered }
 
-spec fn has_committed(state: Replica, reported: [Load]) -> Bool {
+spec fn has_committed(state: Replica, reported: [Entry]) -> Bool {
   reported.size <= state.committed and reported.is_prefix_of(state.log)
 }
 
@@ -53,7 +53,7 @@ pub fn Mine.new(site_count: Size, seed: Int) -> Mine {
 pub fn Mine.sites(self) -> [Site] { @cluster.sites }
 
 // How long after the last change the commits should be over. That allows for a few elections in a
-// row, and for a load that has to pass through every site.
+// row, and for an entry that has to pass through every site.
 pub fn settling_ticks(site_count: Size) -> Int { 60 + network.max_delay * site_count }
 
 // How much longer the commits may take to reach every site. To cross one link they can need three
@@ -66,15 +66,15 @@ pub fn Mine.change_links(edit self, change: LinkChange) { @network.change(change
 pub fn Mine.enter_load(edit self, site: SiteId, label: Str) {
   spec entered = old @cluster.entered
   claim @cluster.entered.size == entered.size + 1, entered.is_prefix_of(@cluster.entered)
-  claim @cluster.entered.last() is some(load) and load.origin == site and load.label == label
+  claim @cluster.entered.last() is some(entry) and entry.origin == site and entry.label == label
 
   @cluster.enter_load(site, label)
 }
 
 // Runs one tick, and returns what happened in it.
 pub fn Mine.step(edit self) -> List<Event> {
-  // Each load that any site knows to be committed has been reported, in the same place.
-  claim every site in @sites() { site.replica.committed_loads().is_prefix_of(@committed) }
+  // Each entry that any site knows to be committed has been reported, in the same place.
+  claim every site in @sites() { site.replica.committed_entries().is_prefix_of(@committed) }
 
   var events = List<Event>()
   for packet in take @network.advance() { @deliver(packet, edit events) }
@@ -85,23 +85,23 @@ pub fn Mine.step(edit self) -> List<Event> {
   events
 }
 
-// The loads that have been entered but not committed.
-pub fn Mine.waiting(self) -> List<Load> {
-  claim result == @cluster.entered.filter(load => not @committed.has(load))
+// The entries that have been entered but not committed.
+pub fn Mine.waiting(self) -> List<Entry> {
+  claim result == @cluster.entered.filter(entry => not @committed.has(entry))
 
-  loads.missing_from(@committed, @cluster.entered, @sites().size)
+  entries.missing_from(@committed, @cluster.entered, @sites().size)
 }
 
-// Rule 5, for the loads that are reported.
+// Rule 5, for the entries that are reported.
 pub proof fn committed_is_in_order(mine: Mine) {
-  claim loads.is_in_order(mine.committed), loads.are_among(mine.committed, mine.cluster.entered)
+  claim entries.is_in_order(mine.committed), entries.are_among(mine.committed, mine.cluster.entered)
 
   if mine.cluster.past.first_where(state => has_committed(state, mine.committed)) is some(state) {
-    loads.start_is_in_order(mine.committed, state.log)
+    entries.start_is_in_order(mine.committed, state.log)
   }
 }
 
-// The site that could commit a load now. A site that merely believes that it leads doesn't count.
+// The site that could commit an entry now. A site that merely believes that it leads doesn't count.
 pub fn Mine.working_leader(self) -> SiteId? {
   // The report never names a leader that's out of office, or cut off from a majority.
   claim if result is some(leader) {
@@ -113,7 +113,7 @@ pub fn Mine.working_leader(self) -> SiteId? {
   })
 }
 
-// Whether nothing is left to happen: the election is over, the loads and the commits have spread,
+// Whether nothing is left to happen: the election is over, the entries and the commits have spread,
 // and any winner is working and has committed all that it knows of.
 pub fn Mine.is_settled(self) -> Bool {
   // Rule 1. If some site can reach a majority, then such a site leads, and no other holds office.
@@ -125,18 +125,18 @@ pub fn Mine.is_settled(self) -> Bool {
     }
   }
 
-  // Rule 6. Every load whose site has a path to the leader is committed.
+  // Rule 6. Every entry whose site has a path to the leader is committed.
   claim every path: List<SiteId> {
     if result and @network.is_path(path) and @sites()[path[path.size - 1]].holds_office() {
-      every load in @cluster.entered { load.origin != path[0] or @committed.has(load) }
+      every entry in @cluster.entered { entry.origin != path[0] or @committed.has(entry) }
     }
   }
 
-  // Rule 7. Any two sites with a path between them know of the same committed loads.
+  // Rule 7. Any two sites with a path between them know of the same committed entries.
   claim every path: List<SiteId> {
     if result and @network.is_path(path) {
-      @sites()[path[0]].replica.committed_loads()
-        == @sites()[path[path.size - 1]].replica.committed_loads()
+      @sites()[path[0]].replica.committed_entries()
+        == @sites()[path[path.size - 1]].replica.committed_entries()
     }
   }
 
@@ -149,14 +149,14 @@ pub fn Mine.is_settled(self) -> Bool {
 
   leader = @sites().find_where(site => site.holds_office()) else return true
   proof committed_is_in_order(self)
-  prove every load in @cluster.entered {
-    @committed.has(load) == (load.number < loads.count_from(load.origin, @committed))
+  prove every entry in @cluster.entered {
+    @committed.has(entry) == (entry.number < entries.count_from(entry.origin, @committed))
   } by {
-    loads.count_says_which(@committed, @cluster.entered, load)
+    entries.count_says_which(@committed, @cluster.entered, entry)
   }
 
-  // The counts needn't be equal, since a load can reach a log and never reach that site's inbox.
-  committed = loads.count_by_origin(@committed, known.size)
+  // The counts needn't be equal, since an entry can reach a log and never reach that site's inbox.
+  committed = entries.count_by_origin(@committed, known.size)
   @working_leader() == leader
     and (every origin, count in known[leader].heard_of { count <= committed[origin] })
     and known[leader].committed == @committed.size
@@ -224,14 +224,14 @@ fn Mine.note_stall(edit self, edit events: List<Event>) {
 }
 
 fn Mine.note_commits(edit self, edit events: List<Event>) {
-  claim every site in @sites() { site.replica.committed_loads().is_prefix_of(@committed) }
+  claim every site in @sites() { site.replica.committed_entries().is_prefix_of(@committed) }
 
   for site in @cluster.sites {
     proof agrees_with_reported(@cluster, site.replica, @committed)
     for position in @committed.size..site.replica.committed {
-      load = site.replica.log[position]
-      @committed.push(load)
-      events.push(:committed(site.me, position, load))
+      entry = site.replica.log[position]
+      @committed.push(entry)
+      events.push(:committed(site.me, position, entry))
     }
   }
 }

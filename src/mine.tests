@@ -120,7 +120,7 @@ test "a short blackout is a stall, but needs no election" (seed: Int) {
 fn Mine.strand_promise(edit self) {
   status = Status { ..@sites()[2].replica.status(), promised: Ballot { round: 7, site: 1 } }
   advert = Advert { reaches_majority: true, stance: :follows(1) }
-  beacon = Beacon { beat: 0, advert, status, known_loads: [0, 0, 0] }
+  beacon = Beacon { beat: 0, advert, status, known_entries: [0, 0, 0] }
   _ = @cluster.deliver(Packet { from: 1, to: 2, message: :beacon(beacon) })
   _ = @settle()
   expect @sites()[2].replica.promised.round == 7
@@ -205,7 +205,7 @@ test "a site that hears a majority only in turns may commit a load, though the s
 
 test "a later ballot's log that comes to a leader unasked isn't reported as a fetch" {
   var mine = led_by_first(3, [1, 2], 1), events = List<Event>()
-  piece = Piece { ballot: Ballot { round: 4, site: 2 }, start: 0, loads: [], committed: 0 }
+  piece = Piece { ballot: Ballot { round: 4, site: 2 }, start: 0, entries: [], committed: 0 }
   mine.deliver(Packet { from: 2, to: 0, message: :log(piece) }, edit events)
   expect mine.sites()[0].replica.log_ballot == piece.ballot and events.is_empty()
 }

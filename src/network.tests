@@ -1,4 +1,4 @@
-fn packet(from: SiteId, to: SiteId) -> Packet { Packet { from, to, message: :loads([]) } }
+fn packet(from: SiteId, to: SiteId) -> Packet { Packet { from, to, message: :entries([]) } }
 
 fn arrivals(edit network: Network) -> List<Size> {
   List.filled_by(max_delay + 1, _ => network.advance().size)

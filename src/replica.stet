@@ -1,13 +1,13 @@
-// One site's copy of the log, and the rules that keep committed loads safe. This is Paxos over a
+// One site's copy of the log, and the rules that keep committed entries safe. This is Paxos over a
 // whole log. It's safe whoever stands and whenever, so nothing here depends on the election.
 //
 // A winner stands with a new ballot, collects promises from a majority, fetches the best log among
-// them, and only then leads. A load is committed once a majority has voted for it.
+// them, and only then leads. An entry is committed once a majority has voted for it.
 //
 // Holding a log isn't voting for it. A site takes any newer log, but votes only if it has promised
 // no higher ballot. So a site that's left with a promise to a failed candidate still keeps up with
 // the leader, and has no need to force an election.
-import ./loads { Load }
+import ./entries { Entry }
 import ./quorum { SiteId, is_majority }
 
 // Only `site` may lead under a ballot. Round 0 stands for no ballot.
@@ -24,19 +24,20 @@ Version is Ordered
 pub data Status { promised: Ballot, version: Version, committed: Size }
 
 // The end of a log, from position `start` on.
-pub data Piece { ballot: Ballot, start: Size, loads: List<Load>, committed: Size }
-  where committed <= start + loads.size
+pub data Piece { ballot: Ballot, start: Size, entries: List<Entry>, committed: Size }
+  where committed <= start + entries.size
 
 pub type Replica {
   pub readonly me: SiteId,
   pub readonly promised: Ballot = Ballot {},
   pub readonly log_ballot: Ballot = Ballot {},
-  pub readonly log: List<Load> = [],
-  pub readonly committed: Size = 0,  // How many of the log's first loads are known to be committed.
+  pub readonly log: List<Entry> = [],
+  // How many of the log's first entries are known to be committed.
+  pub readonly committed: Size = 0,
 }
   claim @committed <= @log.size and @log_ballot <= @promised
 
-  // A site never takes back a load that it knows to be committed.
+  // A site never takes back an entry that it knows to be committed.
   claim every method {
     old @committed <= @committed and every at in 0..old @committed { @log[at] == (old @log)[at] }
   }
@@ -49,7 +50,7 @@ pub fn Replica.status(self) -> Status {
   Status { promised: @promised, version: @version(), committed: @committed }
 }
 
-pub fn Replica.committed_loads(self) -> [Load] { @log[..@committed] }
+pub fn Replica.committed_entries(self) -> [Entry] { @log[..@committed] }
 
 fn Replica.has_own_ballot(self) -> Bool { @promised.round > 0 and @promised.site == @me }
 
@@ -88,7 +89,7 @@ pub fn Replica.best_source(self, reports: [Status?]) -> SiteId? {
 }
 
 // Starts to lead, if a majority has promised this candidate's ballot and has no better log. Some
-// site in any majority has voted for each committed load, so this log then has them all.
+// site in any majority has voted for each committed entry, so this log then has them all.
 pub fn Replica.try_to_lead(edit self, reports: [Status?]) -> Bool {
   promises = reports.count(report => clears_to_lead(report, @promised, @version()))
   if not @is_candidate() or not is_majority(promises, reports.size) { return false }
@@ -101,13 +102,13 @@ pub fn clears_to_lead(report: Status?, ballot: Ballot, held: Version) -> Bool {
   report is some(status) and status.promised == ballot and status.version <= held
 }
 
-pub fn Replica.append(edit self, take load: Load) {
+pub fn Replica.append(edit self, take entry: Entry) {
   require @is_leading()
 
-  @log.push(load)
+  @log.push(entry)
 }
 
-// Commits each load that a majority has voted for.
+// Commits each entry that a majority has voted for.
 pub fn Replica.count_votes(edit self, reports: [Status?]) {
   claim @committed == @log.size
     or 2 * reports.count(report => votes_for(report, @log_ballot, @committed)) <= reports.size
@@ -134,7 +135,7 @@ pub spec fn Piece.is_cut_from(self, sender: Replica) -> Bool {
   @ballot == sender.log_ballot
     and @committed == sender.committed
     and @start <= sender.log.size
-    and @loads == sender.log[@start..]
+    and @entries == sender.log[@start..]
 }
 
 // What a site with this status lacks of this log, or none if this log has nothing to offer it.
@@ -146,7 +147,7 @@ pub fn Replica.piece_for(self, peer: Status) -> Piece? {
 
   // Under an older ballot, only the committed part of the peer's log is sure to match this one.
   start = if peer.version.ballot == @log_ballot { peer.version.size } else { peer.committed }
-  Piece { ballot: @log_ballot, start, loads: @log[start..], committed: @committed }
+  Piece { ballot: @log_ballot, start, entries: @log[start..], committed: @committed }
 }
 
 // The receiver keeps the part of its log that's sure to match, and takes the rest from the piece.
@@ -159,9 +160,9 @@ pub spec fn is_adoption(before: Replica, after: Replica, piece: Piece) -> Bool {
       == (if piece.ballot > before.promised { piece.ballot } else { before.promised })
     and after.committed == max(before.committed, piece.committed)
     and piece.start <= kept
-    and after.log.size == max(kept, piece.start + piece.loads.size)
-    and every at, load in after.log {
-      load == if at < kept { before.log[at] } else { piece.loads[at - piece.start] }
+    and after.log.size == max(kept, piece.start + piece.entries.size)
+    and every at, entry in after.log {
+      entry == if at < kept { before.log[at] } else { piece.entries[at - piece.start] }
     }
 }
 
@@ -177,12 +178,12 @@ pub fn Replica.adopt(edit self, piece: Piece) {
   @log_ballot = piece.ballot
   @log.truncate(matching)
   already_held = matching - piece.start
-  if already_held < piece.loads.size { @log.extend(piece.loads[already_held..]) }
+  if already_held < piece.entries.size { @log.extend(piece.entries[already_held..]) }
   @committed = max(@committed, piece.committed)
 }
 
 // The states that a replica passes through in one tick: once it has promised, once it has started
-// to lead, once it has added loads, and once it has committed.
+// to lead, once it has added entries, and once it has committed.
 pub spec fn stages(before: Replica, after: Replica) -> [Replica] {
   if after.promised < before.promised or after.log.size < before.log.size { return [after] }
 

@@ -15,7 +15,7 @@ fn Trio.elect(edit self, site: Int, voter: Int) {
 }
 
 fn Trio.append(edit self, site: Int, label: Str) {
-  @sites[site].append(Load { origin: 0, number: 0, label })
+  @sites[site].append(Entry { origin: 0, number: 0, label })
 }
 
 fn Trio.send_log(edit self, from: Int, to: Int) {

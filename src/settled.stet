@@ -46,7 +46,7 @@ fn would_repeat(me: SiteId, adverts: [Advert], network: Network) -> Bool {
   election.next_advert(me, heard) == adverts[me]
 }
 
-// How much a site knows: how many loads it has heard of from each origin, and how many are
+// How much a site knows: how many entries it has heard of from each origin, and how many are
 // committed.
 pub data Known { heard_of: List<Size>, committed: Size }
 

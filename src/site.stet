@@ -6,7 +6,7 @@
 part proofs/site
 
 import ./election { Advert }
-import ./loads { Inbox, Load }
+import ./entries { Inbox, Entry }
 import ./quorum { SiteId, is_majority }
 import ./replica { Piece, Replica, Status }
 
@@ -17,14 +17,14 @@ pub data Beacon {
   beat: Size,  // The sender's count of ticks, which tells a late beacon from a new one.
   advert: Advert,
   status: Status,
-  known_loads: List<Size>,
+  known_entries: List<Size>,
 }
 
 pub type Message =
   | beacon(Beacon)
   | fetch(Status)  // A winner asks for the part of a log that it lacks.
   | log(Piece)
-  | loads(List<Load>)
+  | entries(List<Entry>)
 
 pub data Packet { from: SiteId, to: SiteId, message: Message }
 
@@ -37,11 +37,11 @@ pub type Site {
   pub readonly inbox: Inbox,
   contacts: List<Contact?>,
   beat: Size = 0,
-  logged: List<Size> = [],  // How many loads the log has from each origin.
+  logged: List<Size> = [],  // How many entries the log has from each origin.
 }
   claim @me < @contacts.size and @replica.me == @me and @inbox.site_count() == @contacts.size
   claim if @replica.is_leading() {
-    @logged.size == @contacts.size and loads.are_counts_of(@logged, @replica.log)
+    @logged.size == @contacts.size and entries.are_counts_of(@logged, @replica.log)
   }
 
 pub spec fn Site.site_count(self) -> Int { @contacts.size }
@@ -73,7 +73,7 @@ pub spec fn Site.may_send(self, packet: Packet) -> Bool {
   packet.from == @me and match packet.message {
     :beacon(beacon) => beacon.status == @replica.status() and beacon.advert == @advert
     :log(piece) => piece.is_cut_from(@replica)
-    :loads(offered) => every load in offered { @inbox.has(load) }
+    :entries(offered) => every entry in offered { @inbox.has(entry) }
     :fetch(_) => true
   }
 }
@@ -85,7 +85,8 @@ pub spec fn Site.has_majority_report(self, test: fn(Status?) -> Bool) -> Bool {
 }
 
 // All that a tick may do to the replica, which was `before`. It may raise its promise. It may start
-// to lead, if a majority clears it to. Only a leader adds loads, or commits those that have votes.
+// to lead, if a majority clears it to. Only a leader adds entries, or commits those that have
+// votes.
 pub spec fn Site.is_fair_turn(self, before: Replica) -> Bool {
   ballot = @replica.promised
   before.promised <= ballot
@@ -100,10 +101,10 @@ pub spec fn Site.is_fair_turn(self, before: Replica) -> Bool {
     }
 }
 
-// Whether the loads that were added to this log are from the inbox, and are each origin's next.
-pub spec fn Site.has_added_in_order(self, before: [Load]) -> Bool {
+// Whether the entries that were added to this log are from the inbox, and are each origin's next.
+pub spec fn Site.has_added_in_order(self, before: [Entry]) -> Bool {
   (every at in before.size..@replica.log.size { @inbox.has(@replica.log[at]) })
-    and if loads.is_in_order(before) { loads.is_in_order(@replica.log) }
+    and if entries.is_in_order(before) { entries.is_in_order(@replica.log) }
 }
 
 pub fn Site.new(me: SiteId, site_count: Size) -> Site {
@@ -124,14 +125,14 @@ pub fn Site.holds_office(self) -> Bool { @advert.follows(@me) }
 
 pub fn Site.is_leading(self) -> Bool { @holds_office() and @replica.is_leading() }
 
-pub fn Site.enter_load(edit self, label: Str) -> Load { @inbox.enter(@me, label) }
+pub fn Site.enter_load(edit self, label: Str) -> Entry { @inbox.enter(@me, label) }
 
 // Every log under a site's own ballot came from that site, so none can be better than its own.
 pub spec fn Site.is_plausible(self, message: Message) -> Bool {
   if message is :log(piece) and piece.ballot.round > 0 and piece.ballot.site == @me {
     piece.ballot < @replica.log_ballot
       or (piece.ballot == @replica.log_ballot
-        and piece.start + piece.loads.size <= @replica.log.size)
+        and piece.start + piece.entries.size <= @replica.log.size)
   }
 }
 
@@ -151,22 +152,22 @@ pub fn Site.receive(edit self, take packet: Packet) -> Packet? {
   }
 
   // The inbox loses nothing, and gains only what it's offered.
-  claim every load: Load {
-    if @inbox.has(load) != (old @inbox).has(load) {
-      @inbox.has(load) and packet.message is :loads(offered) and offered.has(load)
+  claim every entry: Entry {
+    if @inbox.has(entry) != (old @inbox).has(entry) {
+      @inbox.has(entry) and packet.message is :entries(offered) and offered.has(entry)
     }
   }
 
   claim @inbox.count(@me) == (old @inbox).count(@me)
-    or (packet.message is :loads(offered) and any load in offered {
-      load.origin == @me and load.number == (old @inbox).count(@me)
+    or (packet.message is :entries(offered) and any entry in offered {
+      entry.origin == @me and entry.number == (old @inbox).count(@me)
     })
 
   match take packet.message {
     :beacon(beacon) => @hear(packet.from, beacon)
     :fetch(status) => return @packet(packet.from, :log(try @replica.piece_for(status)))
     :log(piece) => @replica.adopt(piece)
-    :loads(offered) => for load in take offered { @inbox.add(load) }
+    :entries(offered) => for entry in take offered { @inbox.add(entry) }
   }
 
   none
@@ -279,7 +280,7 @@ fn Site.catch_up(edit self, edit packets: List<Packet>) {
   if @replica.best_source(reports) is some(source) {
     packets.push(@packet(source, :fetch(@replica.status())))
   } else if @replica.try_to_lead(reports) {
-    @logged = loads.count_by_origin(@replica.log, @contacts.size)
+    @logged = entries.count_by_origin(@replica.log, @contacts.size)
   }
 }
 
@@ -291,13 +292,13 @@ fn Site.lead(edit self) {
 
   lacking = @inbox.beyond(@logged)
   spec added = lacking
-  proof loads.stays_in_order(@replica.log, @logged, lacking)
-  for done, load in take lacking {
+  proof entries.stays_in_order(@replica.log, @logged, lacking)
+  for done, entry in take lacking {
     invariant @replica.log == old @replica.log + added[..done]
-    invariant @logged.size == @contacts.size and loads.are_counts_of(@logged, @replica.log)
+    invariant @logged.size == @contacts.size and entries.are_counts_of(@logged, @replica.log)
 
-    @logged[load.origin] += 1
-    @replica.append(load)
+    @logged[entry.origin] += 1
+    @replica.append(entry)
   }
 
   reports = @reports()
@@ -318,8 +319,8 @@ fn Site.broadcast(self, edit packets: List<Packet>) {
     packets.push(@packet(peer, :beacon(own)))
 
     theirs = @fresh(contact) else continue
-    lacking = @inbox.beyond(theirs.known_loads)
-    if not lacking.is_empty() { packets.push(@packet(peer, :loads(lacking))) }
+    lacking = @inbox.beyond(theirs.known_entries)
+    if not lacking.is_empty() { packets.push(@packet(peer, :entries(lacking))) }
     if @offers_log(theirs) and @replica.piece_for(theirs.status) is some(piece) {
       packets.push(@packet(peer, :log(piece)))
     }
@@ -339,7 +340,7 @@ fn Site.offers_log(self, neighbor: Beacon) -> Bool {
 }
 
 fn Site.beacon(self) -> Beacon {
-  Beacon { beat: @beat, advert: @advert, status: @replica.status(), known_loads: @inbox.counts() }
+  Beacon { beat: @beat, advert: @advert, status: @replica.status(), known_entries: @inbox.counts() }
 }
 
 fn Site.packet(self, to: SiteId, take message: Message) -> Packet {

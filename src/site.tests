@@ -22,7 +22,7 @@ fn leaders(sites: [Site]) -> List<SiteId> {
 }
 
 fn Site.committed_labels(self) -> Text {
-  @replica.committed_loads().map(load => load.label).join(" ")
+  @replica.committed_entries().map(load => load.label).join(" ")
 }
 
 const triangle: List<(Int, Int)> = [(0, 1), (0, 2), (1, 2)]
@@ -77,8 +77,8 @@ test "a leader that's handed a later ballot's log stands again, and keeps that l
   var sites = new_sites(3)
   run(edit sites, 20, triangle)
   ballot = Ballot { round: 4, site: 2 }
-  load = Load { origin: 2, number: 0, label: "a" }
-  piece = Piece { ballot, start: 0, loads: [load], committed: 0 }
+  load = Entry { origin: 2, number: 0, label: "a" }
+  piece = Piece { ballot, start: 0, entries: [load], committed: 0 }
   _ = sites[0].receive(Packet { from: 2, to: 0, message: :log(piece) })
   expect leaders(sites).is_empty()
 
@@ -149,11 +149,11 @@ test "on the slowest radios, a run is long enough for a load to pass through eve
 // Each site's log is longer than the last one's, so the commit has to wait at each link for it.
 test "on the slowest radios, a run is long enough for a commit to pass through every site" {
   set_time_limit(120s)
-  var sites = new_sites(61), log = List<Load>()
+  var sites = new_sites(61), log = List<Entry>()
   for edit site in sites {
-    log.push(Load { origin: 60, number: site.me, label: "a" })
+    log.push(Entry { origin: 60, number: site.me, label: "a" })
     ballot = Ballot { round: 1, site: 60 }
-    piece = Piece { ballot, start: 0, loads: log, committed: Int(site.me == 0) }
+    piece = Piece { ballot, start: 0, entries: log, committed: Int(site.me == 0) }
     _ = site.receive(Packet { from: 60, to: site.me, message: :log(piece) })
   }
 
@@ -170,7 +170,7 @@ test "sites agree on what's committed, whatever happens to their packets" (
   seed: Int,
 ) {
   set_time_limit(120s)
-  var sites = new_sites(count), sent = List<Packet>(), agreed = List<Load>()
+  var sites = new_sites(count), sent = List<Packet>(), agreed = List<Entry>()
   var rng = random.new(seed), is_deaf = List<Bool>()
   for step in 0..1500 {
     if step % 100 == 0 {
@@ -193,7 +193,7 @@ test "sites agree on what's committed, whatever happens to their packets" (
     }
 
     for site in sites {
-      for at, load in site.replica.committed_loads() {
+      for at, load in site.replica.committed_entries() {
         if at == agreed.size { agreed.push(load) }
         expect load == agreed[at]
       }

@@ -32,12 +32,12 @@ spec fn is_choosable(sites: [Replica], past: [Replica], ballot: Ballot, at: Int)
   2 * range_list(0, sites.size).count(site => may_vote(sites, past, site, ballot, at)) > sites.size
 }
 
-spec fn holds(state: Replica, at: Int, load: Load) -> Bool {
-  0 <= at < state.log.size and state.log[at] == load
+spec fn holds(state: Replica, at: Int, entry: Entry) -> Bool {
+  0 <= at < state.log.size and state.log[at] == entry
 }
 
-spec fn was_proposed(past: [Replica], ballot: Ballot, at: Int, load: Load) -> Bool {
-  any state in past { state.log_ballot == ballot and holds(state, at, load) }
+spec fn was_proposed(past: [Replica], ballot: Ballot, at: Int, entry: Entry) -> Bool {
+  any state in past { state.log_ballot == ballot and holds(state, at, entry) }
 }
 
 spec fn was_decided(
@@ -45,11 +45,11 @@ spec fn was_decided(
   past: [Replica],
   by_ballot: Ballot,
   at: Int,
-  load: Load,
+  entry: Entry,
 ) -> Bool {
   any state in past {
     state.log_ballot <= by_ballot
-      and holds(state, at, load)
+      and holds(state, at, entry)
       and is_chosen(site_count, past, state.log_ballot, at)
   }
 }
@@ -127,7 +127,7 @@ proof fn chosen_is_choosable(sites: [Replica], past: [Replica], ballot: Ballot, 
   claim is_choosable(sites, past, ballot, at)
 }
 
-// A committed load is in every log from a later ballot.
+// A committed entry is in every log from a later ballot.
 proof fn later_log_has_it(sites: [Replica], past: [Replica], a: Replica, b: Replica, at: Size) {
   require is_sound(sites, past), past.has(a), past.has(b)
   require at < a.committed, a.log_ballot < b.log_ballot
@@ -321,7 +321,7 @@ proof fn adopting_is_sound(sites: [Replica], past: [Replica], next: Replica, sen
 // The receiver keeps the part of its log that's sure to match, and takes the rest from the sender.
 spec fn is_spliced(next: Replica, before: Replica, sender: Replica) -> Bool {
   kept = if before.log_ballot == sender.log_ballot { before.log.size } else { before.committed }
-  next.log.size == max(kept, sender.log.size) and every at, load in next.log {
-    if at < kept { holds(before, at, load) } else { holds(sender, at, load) }
+  next.log.size == max(kept, sender.log.size) and every at, entry in next.log {
+    if at < kept { holds(before, at, entry) } else { holds(sender, at, entry) }
   }
 }

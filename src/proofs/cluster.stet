@@ -11,7 +11,7 @@ spec fn is_genuine(packet: Packet, past: [Replica]) -> Bool {
   match packet.message {
     :beacon(beacon) => was_status(past, packet.from, beacon.status)
     :log(piece) => any sender in past { piece.is_cut_from(sender) }
-    :fetch(_) | :loads(_) => true
+    :fetch(_) | :entries(_) => true
   }
 }
 

@@ -16,6 +16,6 @@ test "only the loads that a log lacks are offered to it, even if it has some tha
   var inbox = Inbox(2)
   _ = inbox.enter(0, "a")
   _ = inbox.enter(0, "b")
-  log = [Load { origin: 0, number: 0, label: "a" }, Load { origin: 1, number: 0, label: "c" }]
+  log = [Entry { origin: 0, number: 0, label: "a" }, Entry { origin: 1, number: 0, label: "c" }]
   expect inbox.beyond(count_by_origin(log, 2)).map(load => load.label) == ["b"]
 }
