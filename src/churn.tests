@@ -1,6 +1,7 @@
 // The rules in NOTES.md, tried on a whole mine while its links change. The link map and the loads
 // are tracked here too, so that the checks don't rely on the mine's own view of them.
 import random { Rng }
+import ./entries
 import ./mine { Event, Mine, Stall, StallReason }
 import ./network { Link }
 import ./replica { Ballot }
@@ -81,8 +82,9 @@ fn Trial.run(edit self, ticks: Int) -> List<Event> {
     }
 
     expect @stall?.reason == @reason_to_stall() and @mine.stall == @stall
+    expect entries.loads_in(@mine.committed).map(load => load.label) == @committed
     for site in @mine.sites() {
-      for at, load in site.replica.committed_entries() { expect load.label == @committed[at] }
+      for at, entry in site.replica.committed_entries() { expect entry == @mine.committed[at] }
     }
   }
 
@@ -120,7 +122,8 @@ fn Trial.check_event(edit self, event: Event) {
   if event is :leads(winner, _) {
     replica = @mine.sites()[winner].replica
     if @mine.sites().all(site => site.replica.log_ballot <= replica.log_ballot) {
-      expect replica.log.first_items(@committed.size).map(load => load.label) == @committed
+      expect entries.loads_in(replica.log).first_items(@committed.size).map(load => load.label)
+        == @committed
     }
   }
 }

@@ -5,7 +5,7 @@
 // way in which packets can be lost, repeated, delayed or reordered.
 part proofs/agreement, proofs/cluster, proofs/team
 
-import ./entries { Entry }
+import ./entries { Content, Entry }
 import ./quorum { SiteId }
 import ./replica { Ballot, Piece, Replica, Status }
 import ./site { Packet, Site }
@@ -159,12 +159,12 @@ pub fn Cluster.new(site_count: Size) -> Cluster {
   Cluster { sites, past: proof_only(replicas_of(sites)) }
 }
 
-pub fn Cluster.enter_load(edit self, me: SiteId, label: Str) {
+pub fn Cluster.enter(edit self, me: SiteId, content: Content) {
   claim @sent == old @sent, @sites.size == old @sites.size
   claim @entered.size == old @entered.size + 1, (old @entered).is_prefix_of(@entered)
-  claim @entered.last() is some(entry) and entry.origin == me and entry.label == label
+  claim @entered.last() is some(entry) and entry.origin == me and entry.content == content
 
-  entry = @sites[me].enter_load(label)
+  entry = @sites[me].enter(content)
   @entered.push(entry)
 }
 

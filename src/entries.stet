@@ -1,12 +1,34 @@
-// The entries of the log, which are train loads, and how they get from the site where they're
+// The entries of the log, which are loads and tallies, and how they get from the site where they're
 // entered to the leader.
 part proofs/entries
 
 import ./quorum { SiteId }
 
+pub type Content = load(label: Text) | tally(asked_at: Size)
+
 // Two loads may have the same label. An entry is known by the site where it was entered, and by its
 // number, which counts from 0 among that site's entries.
-pub data Entry { origin: SiteId, number: Size, label: Text }
+pub data Entry { origin: SiteId, number: Size, content: Content }
+
+// An entry that's known to be of one kind.
+pub data Load { origin: SiteId, number: Size, label: Text }
+pub data Tally { origin: SiteId, number: Size, asked_at: Size }
+
+pub fn Entry.is_load(self) -> Bool { @content is :load(_) }
+
+pub fn Entry.load(self) -> Load? {
+  :load(label) = @content else return none
+  Load { origin: @origin, number: @number, label }
+}
+
+pub fn Entry.tally(self) -> Tally? {
+  :tally(asked_at) = @content else return none
+  Tally { origin: @origin, number: @number, asked_at }
+}
+
+pub fn loads_in(log: [Entry]) -> List<Load> { log.filter_map(entry => entry.load()) }
+
+pub fn count_loads(log: [Entry]) -> Size { log.count(entry => entry.is_load()) }
 
 pub spec fn count_from(origin: Int, entries: [Entry]) -> Int {
   entries.count(entry => entry.origin == origin)
@@ -59,13 +81,15 @@ pub fn Inbox.new(site_count: Size) -> Inbox {
 }
 
 // Only the origin's own inbox may number a new entry.
-pub fn Inbox.enter(edit self, origin: SiteId, label: Str) -> Entry {
-  claim result.origin == origin, result.number == (old self).count(origin), result.label == label
+pub fn Inbox.enter(edit self, origin: SiteId, content: Content) -> Entry {
+  claim result.origin == origin,
+    result.number == (old self).count(origin),
+    result.content == content
   claim @site_count() == (old self).site_count()
   claim every other: Entry { @has(other) == ((old self).has(other) or other == result) }
   claim @count(origin) == (old self).count(origin) + 1
 
-  entry = Entry { origin, number: @by_origin[origin].size, label }
+  entry = Entry { origin, number: @by_origin[origin].size, content }
   @add(entry)
   entry
 }

@@ -3,7 +3,7 @@
 part proofs/mine
 
 import ./cluster { Cluster }
-import ./entries { Entry }
+import ./entries { Entry, Load }
 import ./network { LinkChange, Network }
 import ./quorum { SiteId, is_majority }
 import ./replica { Replica }
@@ -12,12 +12,13 @@ import ./site { Packet, Site }
 
 pub type StallReason = no_majority | electing
 
+// The counts and positions here are of loads, and leave out the log's tallies.
 pub type Event =
-  | elected(site: SiteId, log_size: Size)
-  | fetched(site: SiteId, source: SiteId, log_size: Size)
+  | elected(site: SiteId, load_count: Size)
+  | fetched(site: SiteId, source: SiteId, load_count: Size)
   | leads(site: SiteId, round: Size)
   | resigned(site: SiteId)
-  | committed(site: SiteId, position: Size, entry: Entry)
+  | committed(site: SiteId, position: Size, load: Load)
   | stalled(StallReason)
   | resumed(stalled_ticks: Int)
 
@@ -27,6 +28,7 @@ pub type Mine {
   pub readonly cluster: Cluster,
   pub readonly now: Size = 0,
   pub readonly committed: List<Entry> = [],
+  pub readonly committed_load_count: Size = 0,
   pub readonly stall: Stall? = none,
   network: Network,
 }
@@ -39,6 +41,7 @@ pub type Mine {
 
   // What's reported as committed was committed at some site, and is never taken back.
   claim @committed.is_empty() or any state in @cluster.past { has_committed(state, @committed) }
+  claim @committed_load_count == @committed.count(entry => entry.is_load())
   claim every method { (old @committed).is_prefix_of(@committed) }
   claim every method except [enter_load] { @cluster.entered == old @cluster.entered }
 
@@ -66,9 +69,11 @@ pub fn Mine.change_links(edit self, change: LinkChange) { @network.change(change
 pub fn Mine.enter_load(edit self, site: SiteId, label: Str) {
   spec entered = old @cluster.entered
   claim @cluster.entered.size == entered.size + 1, entered.is_prefix_of(@cluster.entered)
-  claim @cluster.entered.last() is some(entry) and entry.origin == site and entry.label == label
+  claim @cluster.entered.last() is some(entry)
+    and entry.origin == site
+    and entry.load()?.label == label
 
-  @cluster.enter_load(site, label)
+  @cluster.enter(site, :load(label))
 }
 
 // Runs one tick, and returns what happened in it.
@@ -85,11 +90,12 @@ pub fn Mine.step(edit self) -> List<Event> {
   events
 }
 
-// The entries that have been entered but not committed.
-pub fn Mine.waiting(self) -> List<Entry> {
-  claim result == @cluster.entered.filter(entry => not @committed.has(entry))
+// The loads that have been entered but not committed.
+pub fn Mine.waiting(self) -> List<Load> {
+  claim result
+    == @cluster.entered.filter(entry => not @committed.has(entry)).filter_map(entry => entry.load())
 
-  entries.missing_from(@committed, @cluster.entered, @sites().size)
+  entries.loads_in(entries.missing_from(@committed, @cluster.entered, @sites().size))
 }
 
 // Rule 5, for the entries that are reported.
@@ -190,7 +196,7 @@ fn Mine.deliver(edit self, take packet: Packet, edit events: List<Event>) {
 
   site = @sites()[me]
   if site.holds_office() and site.replica.is_candidate() and site.replica.version() != had {
-    events.push(:fetched(site.me, source, site.replica.log.size))
+    events.push(:fetched(site.me, source, entries.count_loads(site.replica.log)))
   }
 }
 
@@ -200,8 +206,9 @@ fn Mine.tick_site(edit self, me: SiteId, edit events: List<Event>) {
   for packet in take @cluster.tick(me) { @network.send(packet) }
 
   site = @sites()[me]
-  if site.holds_office() != was_in_office {
-    events.push(if was_in_office { :resigned(me) } else { :elected(me, had.size) })
+  if was_in_office and not site.holds_office() { events.push(:resigned(me)) }
+  if site.holds_office() and not was_in_office {
+    events.push(:elected(me, entries.count_loads(site.replica.log[..had.size])))
   }
 
   // A tick changes the ballot of a site's log only when that site starts to lead.
@@ -231,7 +238,10 @@ fn Mine.note_commits(edit self, edit events: List<Event>) {
     for position in @committed.size..site.replica.committed {
       entry = site.replica.log[position]
       @committed.push(entry)
-      events.push(:committed(site.me, position, entry))
+      if entry.load() is some(load) {
+        events.push(:committed(site.me, @committed_load_count, load))
+        @committed_load_count += 1
+      }
     }
   }
 }

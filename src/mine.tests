@@ -10,7 +10,9 @@ fn Mine.run(edit self, ticks: Int) -> List<Event> {
 
 fn Mine.settle(edit self) -> List<Event> { @run(settling_ticks(@sites().size)) }
 
-fn Mine.labels(self) -> Text { @committed.map(load => load.label).join(" ") }
+fn Mine.labels(self) -> Text {
+  entries.loads_in(@committed).map(load => load.label).join(" ")
+}
 
 // A mine whose site 0 leads, and is linked to just the sites that are listed.
 fn led_by_first(site_count: Size, followers: [SiteId], seed: Int) -> Mine {

@@ -15,7 +15,7 @@ fn Trio.elect(edit self, site: Int, voter: Int) {
 }
 
 fn Trio.append(edit self, site: Int, label: Str) {
-  @sites[site].append(Entry { origin: 0, number: 0, label })
+  @sites[site].append(Entry { origin: 0, number: 0, content: :load(label) })
 }
 
 fn Trio.send_log(edit self, from: Int, to: Int) {
@@ -24,7 +24,9 @@ fn Trio.send_log(edit self, from: Int, to: Int) {
 
 fn Trio.count_votes(edit self, site: Int) { @sites[site].count_votes(@reports([0, 1, 2])) }
 
-fn Trio.labels(self, site: Int) -> Text { @sites[site].log.map(load => load.label).join(" ") }
+fn Trio.labels(self, site: Int) -> Text {
+  entries.loads_in(@sites[site].log).map(load => load.label).join(" ")
+}
 
 // Site 0 leads, and has committed "a" with site 1. Site 2 knows nothing.
 fn after_one_commit() -> Trio {

@@ -1,4 +1,5 @@
 // Plays a plan on a mine, and puts what happens into words.
+import ./entries
 import ./mine { Event, Mine, StallReason }
 import ./network { Link }
 import ./plan { Action, Plan }
@@ -87,13 +88,18 @@ fn counted(count: Int, noun: Str) -> Text {
   if count == 1 { "1 {noun}" } else { "{count} {noun}s" }
 }
 
+fn by_site(counts: [Size], names: [Text]) -> Text {
+  List.filled_by(names.size, site => "{names[site]} {counts[site]}").join(", ")
+}
+
 fn print_summary(world: Mine, names: [Text], print: fn(Str)) {
   if world.working_leader() is some(leader) { print("leader: {names[leader]}") }
   if world.stall is some(stall) {
     print("leader: none since tick {stall.since}, {describe_stall(stall.reason)}")
   }
 
-  known = world.sites().map(site => "{names[site.me]} {site.replica.committed}").join(", ")
-  print("committed: {counted(world.committed.size, "load")} (known at {known})")
+  known = world.sites().map(site => entries.count_loads(site.replica.committed_entries()))
+  total = counted(world.committed_load_count, "load")
+  print("committed: {total} (known at {by_site(known, names)})")
   for load in world.waiting() { print("waiting at {names[load.origin]}: {load.label}") }
 }

@@ -6,9 +6,10 @@
 part proofs/site
 
 import ./election { Advert }
-import ./entries { Inbox, Entry }
+import ./entries { Content, Entry, Inbox }
 import ./quorum { SiteId, is_majority }
 import ./replica { Piece, Replica, Status }
+import ./tallies { Reader }
 
 // A neighbor counts as silent once it has sent no new beacon for more than this many ticks.
 pub const patience = 5
@@ -35,6 +36,7 @@ pub type Site {
   pub readonly advert: Advert = Advert {},
   pub readonly replica: Replica,
   pub readonly inbox: Inbox,
+  pub readonly reader: Reader,
   contacts: List<Contact?>,
   beat: Size = 0,
   logged: List<Size> = [],  // How many entries the log has from each origin.
@@ -43,6 +45,10 @@ pub type Site {
   claim if @replica.is_leading() {
     @logged.size == @contacts.size and entries.are_counts_of(@logged, @replica.log)
   }
+
+  // A site has read just what it knows to be committed, so it has each answer as soon as it can.
+  claim @reader.me == @me and @reader.site_count() == @contacts.size
+  claim @reader.seen == @replica.committed_entries()
 
 pub spec fn Site.site_count(self) -> Int { @contacts.size }
 
@@ -117,6 +123,7 @@ pub fn Site.new(me: SiteId, site_count: Size) -> Site {
     me,
     replica: Replica(me),
     inbox: Inbox(site_count),
+    reader: Reader(me, site_count),
     contacts: List.filled_by(site_count, _ => none),
   }
 }
@@ -125,7 +132,7 @@ pub fn Site.holds_office(self) -> Bool { @advert.follows(@me) }
 
 pub fn Site.is_leading(self) -> Bool { @holds_office() and @replica.is_leading() }
 
-pub fn Site.enter_load(edit self, label: Str) -> Entry { @inbox.enter(@me, label) }
+pub fn Site.enter(edit self, content: Content) -> Entry { @inbox.enter(@me, content) }
 
 // Every log under a site's own ballot came from that site, so none can be better than its own.
 pub spec fn Site.is_plausible(self, message: Message) -> Bool {
@@ -166,7 +173,10 @@ pub fn Site.receive(edit self, take packet: Packet) -> Packet? {
   match take packet.message {
     :beacon(beacon) => @hear(packet.from, beacon)
     :fetch(status) => return @packet(packet.from, :log(try @replica.piece_for(status)))
-    :log(piece) => @replica.adopt(piece)
+    :log(piece) => {
+      @replica.adopt(piece)
+      @reader.catch_up(@replica.committed_entries())
+    }
     :entries(offered) => for entry in take offered { @inbox.add(entry) }
   }
 
@@ -286,7 +296,7 @@ fn Site.catch_up(edit self, edit packets: List<Packet>) {
 
 fn Site.lead(edit self) {
   require @replica.is_leading()
-  claim identical(self, Site { ..old self, replica: @replica, logged: @logged })
+  claim identical(self, Site { ..old self, replica: @replica, logged: @logged, reader: @reader })
   claim @replica.promised == old @replica.promised, @replica.log_ballot == old @replica.log_ballot
   claim @is_fair_turn(old @replica), @has_added_in_order(old @replica.log)
 
@@ -303,6 +313,7 @@ fn Site.lead(edit self) {
 
   reports = @reports()
   @replica.count_votes(reports)
+  @reader.catch_up(@replica.committed_entries())
   prove every at in old @replica.committed..@replica.committed {
     @has_majority_report(report => replica.votes_for(report, @replica.promised, at))
   } by {

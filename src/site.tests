@@ -22,14 +22,14 @@ fn leaders(sites: [Site]) -> List<SiteId> {
 }
 
 fn Site.committed_labels(self) -> Text {
-  @replica.committed_entries().map(load => load.label).join(" ")
+  entries.loads_in(@replica.committed_entries()).map(load => load.label).join(" ")
 }
 
 const triangle: List<(Int, Int)> = [(0, 1), (0, 2), (1, 2)]
 
 test "three sites elect one leader, and all commit a load that's entered at a follower" {
   var sites = new_sites(3)
-  _ = sites[2].enter_load("a")
+  _ = sites[2].enter(:load("a"))
   run(edit sites, 20, triangle)
   expect leaders(sites) == [0]
   expect sites.all(site => site.committed_labels() == "a")
@@ -37,16 +37,16 @@ test "three sites elect one leader, and all commit a load that's entered at a fo
 
 test "a lone site is its own majority" {
   var sites = new_sites(1)
-  _ = sites[0].enter_load("a")
+  _ = sites[0].enter(:load("a"))
   run(edit sites, 5, [])
   expect sites[0].committed_labels() == "a"
 }
 
 test "the only site with a majority wins with an empty log, and puts the committed loads first" {
   var sites = new_sites(5)
-  _ = sites[0].enter_load("old")
+  _ = sites[0].enter(:load("old"))
   run(edit sites, 20, triangle)
-  _ = sites[4].enter_load("new")
+  _ = sites[4].enter(:load("new"))
   expect sites[4].replica.log.is_empty()
 
   run(edit sites, 30, [(2, 4), (3, 4)])
@@ -58,12 +58,12 @@ test "a leader ignores a higher promise until it needs that site, and then renew
   var sites = new_sites(3)
   run(edit sites, 20, [(0, 1)])
   sites[2].replica.promise(Ballot { round: 7, site: 2 })
-  _ = sites[2].enter_load("a")
+  _ = sites[2].enter(:load("a"))
   run(edit sites, 20, triangle)
   expect leaders(sites) == [0] and sites[0].replica.promised.round == 1
   expect sites[2].committed_labels() == "a"
 
-  _ = sites[2].enter_load("b")
+  _ = sites[2].enter(:load("b"))
   for _ in 0..20 {
     run(edit sites, 1, [(0, 2)])
     expect sites[0].holds_office()
@@ -77,7 +77,7 @@ test "a leader that's handed a later ballot's log stands again, and keeps that l
   var sites = new_sites(3)
   run(edit sites, 20, triangle)
   ballot = Ballot { round: 4, site: 2 }
-  load = Entry { origin: 2, number: 0, label: "a" }
+  load = Entry { origin: 2, number: 0, content: :load("a") }
   piece = Piece { ballot, start: 0, entries: [load], committed: 0 }
   _ = sites[0].receive(Packet { from: 2, to: 0, message: :log(piece) })
   expect leaders(sites).is_empty()
@@ -85,6 +85,34 @@ test "a leader that's handed a later ballot's log stands again, and keeps that l
   run(edit sites, 20, triangle)
   expect leaders(sites) == [0] and sites[0].replica.promised.round == 5
   expect sites[1].committed_labels() == "a"
+}
+
+test "a tally is answered from the log, after the loads that were entered before it" {
+  var sites = new_sites(3)
+  for content in [Content.load("a"), :tally(0), :load("b")] { _ = sites[2].enter(content) }
+  run(edit sites, 20, [(0, 1)])
+  expect sites[2].reader.answers.is_empty()
+
+  run(edit sites, 20, [(0, 1), (1, 2)])
+  [answer] = sites[2].reader.answers else panic("there should be one answer")
+  expect answer.loads_from == [0, 0, 1] and sites[2].committed_labels() == "a b"
+  expect sites[0].reader.answers.is_empty()
+}
+
+test "a leader that has just been cut off can't answer, though it's still in office" {
+  var sites = new_sites(3)
+  run(edit sites, 20, triangle)
+  _ = sites[0].enter(:tally(20))
+  run(edit sites, 2, [(1, 2)])
+  expect sites[0].is_leading()
+
+  _ = sites[1].enter(:load("a"))
+  run(edit sites, 30, [(1, 2)])
+  expect sites[0].reader.answers.is_empty()
+
+  run(edit sites, 20, triangle)
+  [answer] = sites[0].reader.answers else panic("there should be one answer")
+  expect answer.loads_from == [0, 1, 0]
 }
 
 test "a late beacon doesn't keep its sender alive" {
@@ -123,13 +151,13 @@ test "on the slowest radios, a run is long enough for a stale winner and the lon
   count = each(3, 4, 9, 20, 61)
   hub = count - 1
   var sites = new_sites(count)
-  _ = sites[0].enter_load("old")
+  _ = sites[0].enter(:load("old"))
   run_slowly(edit sites, 30, (low, high) => low == 0 and high <= count / 2)
   expect sites[0].committed_labels() == "old"
 
   // The hub has a bare majority. The other sites form a chain from there down to site 0.
   first_spoke = hub - count / 2
-  _ = sites[0].enter_load("far")
+  _ = sites[0].enter(:load("far"))
   run_slowly(edit sites, mine.settling_ticks(count), (low, high) => {
     if low < first_spoke { high == low + 1 } else { high == hub }
   })
@@ -141,7 +169,7 @@ test "on the slowest radios, a run is long enough for a stale winner and the lon
 test "on the slowest radios, a run is long enough for a load to pass through every site" {
   set_time_limit(120s)
   var sites = new_sites(61)
-  load = sites[0].enter_load("a")
+  load = sites[0].enter(:load("a"))
   run_slowly(edit sites, mine.settling_ticks(61), (low, high) => high == low + 1)
   expect sites[60].inbox.beyond(List.filled(61, Size(0))) == [load]
 }
@@ -151,7 +179,7 @@ test "on the slowest radios, a run is long enough for a commit to pass through e
   set_time_limit(120s)
   var sites = new_sites(61), log = List<Entry>()
   for edit site in sites {
-    log.push(Entry { origin: 60, number: site.me, label: "a" })
+    log.push(Entry { origin: 60, number: site.me, content: :load("a") })
     ballot = Ballot { round: 1, site: 60 }
     piece = Piece { ballot, start: 0, entries: log, committed: Int(site.me == 0) }
     _ = site.receive(Packet { from: 60, to: site.me, message: :log(piece) })
@@ -178,7 +206,7 @@ test "sites agree on what's committed, whatever happens to their packets" (
     }
 
     me = rng.below(count)
-    if rng.below(20) == 0 { _ = sites[me].enter_load("load {step}") }
+    if rng.below(20) == 0 { _ = sites[me].enter(:load("load {step}")) }
 
     var arriving = sites[me].tick()
     sent.extend(arriving)
@@ -200,5 +228,5 @@ test "sites agree on what's committed, whatever happens to their packets" (
     }
   }
 
-  expect Set.of(agreed.map(load => load.label)).size == agreed.size
+  expect Set.of(entries.loads_in(agreed).map(load => load.label)).size == agreed.size
 }
