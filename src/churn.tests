@@ -1,14 +1,19 @@
-// The rules in NOTES.md, tried on a whole mine while its links change. The link map and the loads
-// are tracked here too, so that the checks don't rely on the mine's own view of them.
+// The rules in NOTES.md, tried on a whole mine while its links change. The link map, the loads
+// and the tallies are tracked here too, so that the checks don't rely on the mine's own view of
+// them.
 import random { Rng }
 import ./entries
 import ./mine { Event, Mine, Stall, StallReason }
 import ./network { Link }
 import ./replica { Ballot }
+import ./tallies { Answer }
 
 type SiteCount = Int where 1 <= it <= 7
 
 data Entered { site: Size, label: Text }
+
+// A tally, with how many loads were committed, and how many entered at its site, before it.
+data Asked { site: Size, tick: Size, committed: Size, own: Size, answer: Answer? = none }
 
 type Trial {
   mine: Mine,
@@ -16,6 +21,7 @@ type Trial {
   links: List<Link>,
   entered: List<Entered> = [],
   committed: List<Text> = [],
+  asked: List<Asked> = [],
   stall: Stall? = none,  // What the events so far say.
 }
 
@@ -47,6 +53,12 @@ fn Trial.enter(edit self, site: Size) {
   @mine.enter_load(site, label)
 }
 
+fn Trial.ask(edit self, site: Size) {
+  own = @entered.count(load => load.site == site)
+  @asked.push(Asked { site, tick: @mine.now, committed: @committed.size, own })
+  @mine.ask_tally(site)
+}
+
 fn Trial.is_linked(self, a: Size, b: Size) -> Bool { @links.has(link_between(a, b)) }
 
 fn Trial.has_majority(self, site: Size) -> Bool {
@@ -69,8 +81,8 @@ fn Trial.sites_with_path_to(self, target: Size) -> Set<Size> {
   found
 }
 
-// Runs some ticks. After each, it checks rules 2, 4 and 5, and what's reported of fetches and
-// stalls.
+// Runs some ticks. After each, it checks rules 2, 4, 5, 8, 9 and 11, and what's reported of
+// elections, fetches and stalls.
 fn Trial.run(edit self, ticks: Int) -> List<Event> {
   var events = List<Event>()
   for _ in 0..ticks {
@@ -118,6 +130,9 @@ fn Trial.check_event(edit self, event: Event) {
     @committed.push(load.label)
   }
 
+  if event is :answered(answer) { @check_answer(answer) }
+  if event is :elected(_, count) | :fetched(_, _, count) { expect count <= @entered.size }
+
   // A winner that has already been overtaken can't know what its successor has committed.
   if event is :leads(winner, _) {
     replica = @mine.sites()[winner].replica
@@ -128,35 +143,62 @@ fn Trial.check_event(edit self, event: Event) {
   }
 }
 
+// The answer has to be for its site's oldest tally that has none.
+fn Trial.check_answer(edit self, answer: Answer) {
+  site = answer.tally.origin
+  at = @asked.find_where(asked => asked.site == site and asked.answer is none)
+    else panic("no tally is waiting")
+  asked = @asked[at]
+  total = answer.loads_from.sum()
+  expect answer.tally.asked_at == asked.tick and answer.loads_from[site] == asked.own
+  expect asked.committed <= total <= @committed.size
+  expect total <= entries.count_loads(@mine.sites()[site].replica.committed_entries())
+
+  counted = @entered.filter(load => @committed[..total].has(load.label))
+  expect answer.loads_from
+    == List.filled_by(@site_count, origin => Size(counted.count(load => load.site == origin)))
+  @asked[at].answer = answer
+}
+
 fn Trial.shuffle_links(edit self, edit rng: Rng, kept: [Link]) {
   percent_up = rng.between(20, 80)
   @set_links(all_pairs(@site_count).filter(link => kept.has(link) or rng.below(100) < percent_up))
 }
 
 // Most maps last less than an election does, so that elections are cut off at every stage.
-fn Trial.churn(edit self, edit rng: Rng, kept: [Link], maps: Int = 20) -> List<Event> {
+fn Trial.churn(
+  edit self,
+  edit rng: Rng,
+  kept: [Link],
+  maps: Int = 20,
+  asks: Bool = true,
+) -> List<Event> {
   var events = List<Event>()
   for _ in 0..maps {
     @shuffle_links(edit rng, kept)
+    if asks and rng.below(2) == 0 { @ask(rng.below(@site_count)) }
     @enter(rng.below(@site_count))
+    if asks and rng.below(2) == 0 { @ask(rng.below(@site_count)) }
     events.append(@run(rng.between(1, 25)))
   }
 
   events
 }
 
-// Leaves the links alone, and checks rules 1, 6 and 7. Returns the leader.
+// Leaves the links alone, and checks rules 1, 6, 7 and 10. Returns the leader.
 fn Trial.settle(edit self) -> Size? {
   _ = @run(mine.settling_ticks(@site_count))
   for _ in 0..mine.spreading_ticks(@site_count) {
     if @mine.is_settled() { break }
-    expect @run(1).is_empty()
+    expect @run(1).all(event => event is :answered(_))
   }
 
   expect @mine.is_settled()
   known = @mine.sites().map(site => site.replica.committed)
   expect @links.all(((a, b)) => known[a] == known[b])
   expect @run(20).is_empty()
+  expect @mine.tallies().map(tally => @mine.answer_to(tally)?.position)
+    == @asked.map(asked => asked.answer?.position)
 
   in_office = @mine.sites().filter(site => site.holds_office()).map(site => site.me)
   if not @mine.sites().any(site => @has_majority(site.me)) {
@@ -169,14 +211,16 @@ fn Trial.settle(edit self) -> Size? {
 
   connected = @sites_with_path_to(leader)
   expect @entered.all(load => @committed.has(load.label) or not connected.has(load.site))
+  expect @asked.all(asked => asked.answer is not none or not connected.has(asked.site))
   for site in @mine.sites() {
-    if @is_linked(site.me, leader) { expect site.replica.committed == @committed.size }
+    loads = entries.count_loads(site.replica.committed_entries())
+    if connected.has(site.me) { expect loads == @committed.size }
   }
 
   leader
 }
 
-test "after any churn, leadership settles and the loads are committed" (
+test "after any churn, leadership settles, the loads are committed and the tallies answered" (
   site_count: SiteCount,
   seed: Int,
 ) {
@@ -199,7 +243,7 @@ test "after any churn, leadership settles and the loads are committed" (
 test "a mine settles even if its leader commits a load that only ever came to it in a log" {
   seed = -8865444838301064
   var trial = Trial(3, seed), rng = random.stream(seed, 1)
-  _ = trial.churn(edit rng, [])
+  _ = trial.churn(edit rng, [], asks: false)
   expect trial.settle() == 1
   expect trial.mine.sites()[1].inbox.counts().sum() < trial.committed.size
 }
@@ -224,7 +268,7 @@ test "while a leader keeps a bare majority, nothing that the other links do dist
 
   kept = rng.sample(voters, site_count / 2).map(site => link_between(site.me, leader))
 
-  expect trial.churn(edit rng, kept).all(event => event is :committed(_, _, _))
+  expect trial.churn(edit rng, kept).all(event => event is :committed(_, _, _) | :answered(_))
   expect trial.settle() == leader
 }
 
@@ -323,6 +367,7 @@ test "four sites settle after a change from any link map to any other" {
       var after = copy before
       after.set_links(map_of_four(second))
       for site in 0..4 { after.enter(site) }
+      for site in 0..4 { after.ask(site) }
       _ = after.settle()
     }
   }
@@ -349,6 +394,7 @@ test "a larger mine settles in time, even if its loads then have a long way to g
   rng.shuffle(edit order)
   trial.set_links(hub_with_tail(order))
   for site in order { trial.enter(site) }
+  for site in order { trial.ask(site) }
   expect trial.settle() == order[0]
   expect trial.committed.size == trial.entered.size
 }

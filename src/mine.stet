@@ -3,12 +3,13 @@
 part proofs/mine
 
 import ./cluster { Cluster }
-import ./entries { Entry, Load }
+import ./entries { Entry, Load, Tally }
 import ./network { LinkChange, Network }
 import ./quorum { SiteId, is_majority }
 import ./replica { Replica }
 import ./settled { Known }
 import ./site { Packet, Site }
+import ./tallies { Answer }
 
 pub type StallReason = no_majority | electing
 
@@ -19,6 +20,7 @@ pub type Event =
   | leads(site: SiteId, round: Size)
   | resigned(site: SiteId)
   | committed(site: SiteId, position: Size, load: Load)
+  | answered(Answer)
   | stalled(StallReason)
   | resumed(stalled_ticks: Int)
 
@@ -43,7 +45,7 @@ pub type Mine {
   claim @committed.is_empty() or any state in @cluster.past { has_committed(state, @committed) }
   claim @committed_load_count == @committed.count(entry => entry.is_load())
   claim every method { (old @committed).is_prefix_of(@committed) }
-  claim every method except [enter_load] { @cluster.entered == old @cluster.entered }
+  claim every method except [enter_load, ask_tally] { @cluster.entered == old @cluster.entered }
 
 spec fn has_committed(state: Replica, reported: [Entry]) -> Bool {
   reported.size <= state.committed and reported.is_prefix_of(state.log)
@@ -76,16 +78,28 @@ pub fn Mine.enter_load(edit self, site: SiteId, label: Str) {
   @cluster.enter(site, :load(label))
 }
 
+pub fn Mine.ask_tally(edit self, site: SiteId) {
+  spec entered = old @cluster.entered
+  claim @cluster.entered.size == entered.size + 1, entered.is_prefix_of(@cluster.entered)
+  claim @cluster.entered.last() is some(entry)
+    and entry.origin == site
+    and entry.content == :tally(@now)
+
+  @cluster.enter(site, :tally(@now))
+}
+
 // Runs one tick, and returns what happened in it.
 pub fn Mine.step(edit self) -> List<Event> {
   // Each entry that any site knows to be committed has been reported, in the same place.
   claim every site in @sites() { site.replica.committed_entries().is_prefix_of(@committed) }
 
+  answered: List<Size> = @sites().map(site => site.reader.answers.size)
   var events = List<Event>()
   for packet in take @network.advance() { @deliver(packet, edit events) }
   for me in 0..@sites().size { @tick_site(me, edit events) }
   @note_stall(edit events)
   @note_commits(edit events)
+  @note_answers(answered, edit events)
   @now += 1
   events
 }
@@ -96,6 +110,13 @@ pub fn Mine.waiting(self) -> List<Load> {
     == @cluster.entered.filter(entry => not @committed.has(entry)).filter_map(entry => entry.load())
 
   entries.loads_in(entries.missing_from(@committed, @cluster.entered, @sites().size))
+}
+
+// Every tally, in the order asked.
+pub fn Mine.tallies(self) -> List<Tally> { @cluster.entered.filter_map(entry => entry.tally()) }
+
+pub fn Mine.answer_to(self, tally: Tally) -> read Answer? {
+  @sites()[tally.origin].reader.answer_to(tally)
 }
 
 // Rule 5, for the entries that are reported.
@@ -243,5 +264,12 @@ fn Mine.note_commits(edit self, edit events: List<Event>) {
         @committed_load_count += 1
       }
     }
+  }
+}
+
+// `answered` says how many answers each site had before this tick.
+fn Mine.note_answers(self, answered: [Size], edit events: List<Event>) {
+  for site in @sites() {
+    for answer in site.reader.answers[answered[site.me]..] { events.push(:answered(answer)) }
   }
 }

@@ -211,3 +211,26 @@ test "a later ballot's log that comes to a leader unasked isn't reported as a fe
   mine.deliver(Packet { from: 2, to: 0, message: :log(piece) }, edit events)
   expect mine.sites()[0].replica.log_ballot == piece.ballot and events.is_empty()
 }
+
+test "a tally that's asked in a stall waits, though its site knows of every load" (seed: Int) {
+  var mine = led_by_first(3, [1, 2], seed)
+  mine.change_links(:only([]))
+  mine.ask_tally(0)
+  expect mine.run(100) == [:stalled(:no_majority), :resigned(0)]
+
+  mine.change_links(:heal)
+  expect mine.settle().last() is some(:answered(answer)) and answer.loads_from == [0, 0, 0]
+}
+
+test "a tally that has had its majority gets its answer from a neighbor, in a stall" (seed: Int) {
+  var mine = led_by_first(5, [1, 2], seed)
+  mine.change_links(:join([(2, 3), (3, 4)]))
+  mine.enter_load(4, "a")
+  mine.ask_tally(4)
+  while mine.committed.size < 2 { _ = mine.step() }
+
+  mine.change_links(:only([(0, 4)]))
+  events = mine.settle()
+  expect events.first() == :stalled(:no_majority) and mine.stall?.reason == :no_majority
+  expect events.any(event => event is :answered(answer) and answer.loads_from == [0, 0, 0, 0, 1])
+}

@@ -3,6 +3,7 @@ import ./entries
 import ./mine { Event, Mine, StallReason }
 import ./network { Link }
 import ./plan { Action, Plan }
+import ./tallies { Answer }
 
 // Prints the story of a run, unless only the summary is wanted, and then the summary.
 pub fn play(plan: Plan, seed: Int, is_summary_only: Bool, print: fn(Str)) {
@@ -71,9 +72,18 @@ fn describe_event(event: Event, names: [Text]) -> Text {
     :resigned(site) => "{names[site]} steps down"
     :committed(site, position, load) =>
       "{names[site]} commits #{position + 1} from {names[load.origin]}: {load.label}"
+    :answered(answer) => {
+      tally = answer.tally
+      counts = describe_answer(answer, names)
+      "{names[tally.origin]} gets the tally asked at tick {tally.asked_at}: {counts}"
+    }
     :stalled(reason) => "stall: {describe_stall(reason)}"
     :resumed(ticks) => "stall ends after {counted(ticks, "tick")}"
   }
+}
+
+fn describe_answer(answer: Answer, names: [Text]) -> Text {
+  "{counted(answer.loads_from.sum(), "load")} (from {by_site(answer.loads_from, names)})"
 }
 
 fn describe_stall(reason: StallReason) -> Str {

@@ -64,6 +64,11 @@ pub fn Reader.catch_up(edit self, committed: [Entry]) {
   }
 }
 
+pub fn Reader.answer_to(self, tally: Tally) -> read Answer? {
+  at = @answers.partition_point(answer => answer.tally.number < tally.number)
+  if at < @answers.size and @answers[at].tally == tally { @answers[at] } else { none }
+}
+
 fn Reader.read(edit self, entry: Entry) {
   claim @seen == old @seen + [entry], @me == old @me, @site_count() == (old self).site_count()
 
