@@ -2,7 +2,7 @@
 
 Mine sites on unreliable radio links elect whichever site can reach a majority, even if its
 train-loading log is stale. The winner fetches the best log before it leads. This command runs those
-rules on a simulated network, and prints leaders, stalls and committed loads.
+rules on a simulated network, and prints leaders, stalls, committed loads and tallies.
 
     stet build
     tmp/main examples/storm.plan
@@ -34,11 +34,19 @@ Blank lines and lines that start with `#` are skipped. Every link works at first
 | `only A-B ...` | These links work, and all others fail. With no links, it's a blackout. |
 | `heal` | Every link works. |
 | `load SITE LABEL` | A load is entered at that site. The label is the rest of the line. |
+| `tally SITE` | That site asks how the log stands. |
 
 A packet takes 1 to 3 ticks, as `--seed` chooses, so the same plan and seed give the same output.
-The run goes on until the mine has settled, and ends with the leader, the count of committed loads
-and any that still wait. It exits with 0, even in a stall, or with 2 for a plan that it can't read.
-`--summary` prints just that ending.
+The run goes on until the mine has settled, and ends with the leader, the count of committed loads,
+any that still wait, and each tally. `--summary` prints just that ending. It exits with 0, even in a
+stall or with a tally unanswered, or with 2 for a plan that it can't read.
+
+A tally's answer counts the first so many committed loads, by the site where each was entered:
+
+    port gets the tally asked at tick 70: 3 loads (from pit 0, yard 2, port 1)
+
+They include every load that was committed before it was asked, and just those of the site's own
+that were entered before it. Like a load, a tally needs a leader and a majority, so it may wait.
 
 Every tick is simulated: four sites run up to a million ticks a second, and 100 sites 100 to 400.
 With 200 sites, even an empty plan can take a minute. A backlog of loads is sent whole, each tick,
@@ -55,6 +63,8 @@ Each tick, every site sends its neighbors a beacon.
   from a majority and fetches the best of their logs. Only then does it add loads.
 - **Loads** (src/entries.stet) pass from neighbor to neighbor until they find the leader.
   Once they're committed, the log comes back the same way, even in a stall.
+- **Tallies** (src/tallies.stet) travel and are committed just as loads are, but take no number.
+  When a site learns that its own tally is committed, it counts the loads before it in the log.
 
 src/site.stet joins those into one site's rules. src/cluster.stet holds all the sites, and
 src/mine.stet runs them on the network.

@@ -4,9 +4,10 @@ import system
 import ./plan
 import ./report
 
-// Simulates mine sites that elect a leader over broken radio links, and prints leaders, stalls and
-// committed loads. PLAN starts with a line such as `sites pit crusher port`. Each later line is a
-// tick and one of `cut A-B...`, `join A-B...`, `only A-B...`, `heal` or `load SITE LABEL`.
+// Simulates mine sites that elect a leader over broken radio links, and prints leaders, stalls,
+// committed loads and tallies. PLAN starts with a line such as `sites pit crusher port`. Each later
+// line is a tick and one of `cut A-B...`, `join A-B...`, `only A-B...`, `heal`, `load SITE LABEL`
+// or `tally SITE`.
 data Options {
   file: cli.File?,  // the plan, or standard input if it's left out
   seed: Int = 1,    // chooses the radio delays

@@ -9,6 +9,7 @@ test "reads every kind of line" {
     6 only yard-port
     7 only
     9 heal
+    9 tally yard
     """)
 
   expect plan.names == ["pit", "yard", "port"]
@@ -19,6 +20,7 @@ test "reads every kind of line" {
     Step { tick: 6, action: :change_links(:only([(1, 2)])) },
     Step { tick: 7, action: :change_links(:only([])) },
     Step { tick: 9, action: :change_links(:heal) },
+    Step { tick: 9, action: :tally(1) },
   ]
 }
 
@@ -45,6 +47,9 @@ test problem_in {
   "sites a\n1 cut"                       => :bad_action
   "sites a\n1 heal a"                    => :bad_action
   "sites a\n1 load a"                    => :bad_action
+  "sites a\n1 tally"                     => :bad_action
+  "sites a\n1 tally a a"                 => :bad_action
+  "sites a\n1 tally c"                   => :unknown_site("c")
   "sites a b\n1 cut a"                   => :bad_link("a")
   "sites a b\n1 cut a-"                  => :bad_link("a-")
   "sites a b\n1 cut a-a"                 => :bad_link("a-a")
@@ -69,6 +74,7 @@ const sample_lines: List<Text> = [
   "2 only yard-port",
   "3 only",
   "4 heal",
+  "5 tally port",
 ]
 
 fn is_refused_or_read_as_sample(text: Str) -> Bool {

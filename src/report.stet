@@ -25,6 +25,7 @@ fn run(plan: Plan, seed: Int, print: fn(Str)) -> Mine {
     match step.action {
       :change_links(change) => world.change_links(change)
       :load(site, label) => world.enter_load(site, label)
+      :tally(site) => world.ask_tally(site)
     }
   }
 
@@ -56,6 +57,7 @@ fn describe_action(action: Action, names: [Text]) -> Text {
     :change_links(:only(links)) => "only{describe_links(links, names)}"
     :change_links(:heal) => "heal"
     :load(site, label) => "load {names[site]} {label}"
+    :tally(site) => "tally {names[site]}"
   }
 }
 
@@ -112,4 +114,13 @@ fn print_summary(world: Mine, names: [Text], print: fn(Str)) {
   total = counted(world.committed_load_count, "load")
   print("committed: {total} (known at {by_site(known, names)})")
   for load in world.waiting() { print("waiting at {names[load.origin]}: {load.label}") }
+  for tally in world.tallies() {
+    counts = if world.answer_to(tally) is some(answer) {
+      describe_answer(answer, names)
+    } else {
+      "no answer"
+    }
+
+    print("tally at {names[tally.origin]}, asked at tick {tally.asked_at}: {counts}")
+  }
 }

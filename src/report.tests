@@ -58,6 +58,28 @@ test "a winner fetches a load that its source never knew to be committed" (seed:
   ]
 }
 
+test "a tally is in no count of an election, a fetch or a commit" (seed: Int) {
+  text = "sites a b c\n0 only a-b\n40 only\n40 tally a\n40 load a ore\n40 tally c\n"
+  expect ending_of(text + "60 only a-b", seed) == [
+    "a is elected, with 1 load in its log",
+    "a leads, in round 2",
+    "a commits #1 from a: ore",
+    "a gets the tally asked at tick 40: 0 loads (from a 0, b 0, c 0)",
+    "leader: a",
+    "committed: 1 load (known at a 1, b 1, c 0)",
+    "tally at a, asked at tick 40: 0 loads (from a 0, b 0, c 0)",
+    "tally at c, asked at tick 40: no answer",
+  ]
+
+  fetching = "sites a b c d e\n0 only a-b a-c\n40 only a-b\n40 tally a\n40 load a ore\n"
+  expect ending_of(fetching + "60 only d-b d-e", seed).first_items(4) == [
+    "d is elected, with 0 loads in its log",
+    "d fetches the log from b, and now has 1 load",
+    "d leads, in round 2",
+    "d commits #1 from a: ore",
+  ]
+}
+
 test "a lone site is elected before it adds its load, though both take one tick" {
   expect ending_of("sites a\n0 load a ore", 1).first() == "a is elected, with 0 loads in its log"
 }
