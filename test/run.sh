@@ -1,6 +1,6 @@
 #!/bin/sh
 set -e
-# Runs the built program, $PROGRAM, on a long plan, a large mine and a bad plan.
+# Runs the built program, $PROGRAM, on a long plan, a large mine, many tallies and a bad plan.
 
 # Nine sites take 20,000 loads, while the only site with a majority changes every 100 ticks.
 awk 'BEGIN {
@@ -30,12 +30,35 @@ awk 'BEGIN {
   print "sites" sites
   print "20 only" links
   print "20 load s0 far"
+  print "20 tally s0"
 }' > chain.plan
 
 "$PROGRAM" chain.plan > out
 grep -q ' s150 commits #1 from s0: far$' out
 grep -q '^leader: s150$' out
 test "$(grep -c '^waiting' out)" = 0
+grep -q '^tally at s0, asked at tick 20: 1 load (from s0 1, ' out
+
+# Four linked sites take 100,000 loads with a tally after each, all at once and then one a tick.
+for gap in 0 1; do
+  awk -v gap=$gap 'BEGIN {
+    print "sites s0 s1 s2 s3"
+    for (i = 0; i < 100000; i++) {
+      print gap * i, "load s" i % 4, "train", i
+      print gap * i, "tally s" i % 4
+    }
+  }' > tallies.plan
+
+  timeout 30 "$PROGRAM" tallies.plan > out
+  test "$(grep -c ' commits #' out)" = 100000
+  test "$(grep -c ' gets the tally ' out)" = 100000
+  grep -q '^committed: 100000 loads (known at s0 100000, s1 100000, s2 100000, s3 100000)$' out
+
+  # A site's nth tally counts n of its own loads.
+  grep '^tally at ' out | awk '
+    $(12 + 2 * ((NR - 1) % 4)) + 0 != int((NR + 3) / 4) { wrong++ }
+    END { exit wrong || NR != 100000 }'
+done
 
 code=0
 echo 'no plan' | "$PROGRAM" > out 2> err || code=$?
