@@ -9,6 +9,7 @@ import ./entries { Content, Entry }
 import ./quorum { SiteId }
 import ./replica { Ballot, Piece, Replica, Status }
 import ./site { Packet, Site }
+import ./tallies { Answer }
 
 pub type Cluster {
   pub readonly sites: List<Site>,
@@ -150,6 +151,41 @@ pub proof fn entries_are_logged_once_and_in_order(
 
   entries.numbers_rise(state.log)
   entries.numbers_rise(cluster.entered)
+}
+
+// Rule 9. An answer is to a tally that was asked at its site. Of that site's entries, it counts
+// just those that were entered before the tally.
+pub proof fn answer_counts_earlier_loads(cluster: Cluster, site: Site, answer: Answer) {
+  require cluster.sites.has(site), site.reader.answers.has(answer)
+  claim any asking in cluster.entered {
+    asking.origin == site.me and asking.tally() == answer.tally
+  }
+
+  spec counted = site.replica.log[..answer.position]
+  claim every asked, asking in cluster.entered {
+    every at, entry in cluster.entered {
+      if asking.tally() == answer.tally and entry.origin == site.me {
+        counted.has(entry) == (at < asked)
+      }
+    }
+  }
+
+  entries.numbers_rise(cluster.entered)
+  entries.start_is_in_order(counted, site.replica.log)
+  entries.number_is_count(site.replica.log, answer.position)
+  prove every entry in cluster.entered {
+    if entry.origin == site.me { counted.has(entry) == (entry.number < answer.tally.number) }
+  } by {
+    entries.count_says_which(counted, cluster.entered, entry)
+  }
+}
+
+// Rule 11. A site answers no tally twice, and none before one that it asked earlier.
+pub proof fn answers_are_in_order(cluster: Cluster, me: SiteId) {
+  require me < cluster.sites.size
+  claim cluster.sites[me].reader.has_answered_in_order()
+
+  entries.numbers_rise(cluster.sites[me].replica.log)
 }
 
 pub fn Cluster.new(site_count: Size) -> Cluster {

@@ -84,7 +84,9 @@ pub fn Mine.ask_tally(edit self, site: SiteId) {
   claim @cluster.entered.last() is some(entry)
     and entry.origin == site
     and entry.content == :tally(@now)
+    and not entered.has(entry)
 
+  proof entries.numbers_rise(@cluster.entered)
   @cluster.enter(site, :tally(@now))
 }
 
@@ -116,7 +118,31 @@ pub fn Mine.waiting(self) -> List<Load> {
 pub fn Mine.tallies(self) -> List<Tally> { @cluster.entered.filter_map(entry => entry.tally()) }
 
 pub fn Mine.answer_to(self, tally: Tally) -> read Answer? {
+  require tally.origin < @sites().size
+  spec reader = @sites()[tally.origin].reader
+  claim (result is not none) == reader.has_answered(tally)
+  claim if result is some(answer) { answer.tally == tally and reader.answers.has(answer) }
+
+  proof cluster.answers_are_in_order(@cluster, tally.origin)
   @sites()[tally.origin].reader.answer_to(tally)
+}
+
+// Rule 8. `before` is the mine at any time before the tally was asked, and `site` is the one that
+// asked, at any time since. The answer counts the loads in a start of that site's committed log,
+// and that start has all that was reported before.
+pub proof fn answer_is_fresh_and_committed(before: Mine, after: Mine, site: Site, answer: Answer) {
+  require before.committed.is_prefix_of(after.committed)
+  require every entry in before.cluster.entered { entry.tally() != answer.tally }
+  require after.sites().has(site), site.reader.answers.has(answer)
+  claim answer.position < site.replica.committed
+
+  spec counted = site.replica.log[..answer.position]
+  claim answer.loads_from.size == after.sites().size
+  claim tallies.are_load_counts_of(answer.loads_from, counted)
+  claim before.committed.is_prefix_of(counted)
+
+  committed_is_in_order(before)
+  agrees_with_reported(after.cluster, site.replica, after.committed)
 }
 
 // Rule 5, for the entries that are reported.
@@ -167,6 +193,19 @@ pub fn Mine.is_settled(self) -> Bool {
     }
   }
 
+  // Rule 10. Every tally whose site has a path to the leader is answered.
+  claim every path: List<SiteId> {
+    if result and @network.is_path(path) and @sites()[path[path.size - 1]].holds_office() {
+      every entry in @cluster.entered {
+        if entry.origin == path[0] and entry.tally() is some(tally) {
+          @sites()[path[0]].reader.has_answered(tally)
+        }
+      }
+    }
+  }
+
+  proof as_many_are_the_same(@cluster)
+  proof committed_tallies_are_answered(self)
   known = @sites().map(site => {
     Known { heard_of: site.inbox.counts(), committed: site.replica.committed }
   })

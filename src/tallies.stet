@@ -48,6 +48,16 @@ pub type Reader {
 
 pub spec fn Reader.site_count(self) -> Int { @loads_from.size }
 
+pub spec fn Reader.has_answered(self, tally: Tally) -> Bool {
+  any answer in @answers { answer.tally == tally }
+}
+
+pub spec fn Reader.has_answered_in_order(self) -> Bool {
+  every later, answer in @answers {
+    every earlier in 0..later { @answers[earlier].tally.number < answer.tally.number }
+  }
+}
+
 pub fn Reader.new(me: SiteId, site_count: Size) -> Reader {
   Reader { me, loads_from: List.filled(site_count, Size(0)) }
 }
@@ -65,6 +75,10 @@ pub fn Reader.catch_up(edit self, committed: [Entry]) {
 }
 
 pub fn Reader.answer_to(self, tally: Tally) -> read Answer? {
+  proved require @has_answered_in_order()
+  claim (result is not none) == @has_answered(tally)
+  claim if result is some(answer) { answer.tally == tally and @answers.has(answer) }
+
   at = @answers.partition_point(answer => answer.tally.number < tally.number)
   if at < @answers.size and @answers[at].tally == tally { @answers[at] } else { none }
 }

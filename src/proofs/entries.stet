@@ -64,3 +64,8 @@ pub proof fn count_says_which(log: [Entry], entered: [Entry], entry: Entry) {
   numbers_rise(entered)
   if entry.number < count_from(entry.origin, log) { has_number(log, entry.origin, entry.number) }
 }
+
+pub proof fn number_is_count(log: [Entry], at: Size) {
+  require is_in_order(log), at < log.size
+  claim log[at].number == count_from(log[at].origin, log[..at])
+}
