@@ -86,7 +86,6 @@ pub fn Mine.ask_tally(edit self, site: SiteId) {
     and entry.content == :tally(@now)
     and not entered.has(entry)
 
-  proof entries.numbers_rise(@cluster.entered)
   @cluster.enter(site, :tally(@now))
 }
 

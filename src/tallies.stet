@@ -67,11 +67,7 @@ pub fn Reader.catch_up(edit self, committed: [Entry]) {
   proved require @seen.is_prefix_of(committed)
   claim @seen == committed, @me == old @me, @site_count() == (old self).site_count()
 
-  while @position < committed.size {
-    invariant @seen.is_prefix_of(committed) and (old @answers).is_prefix_of(@answers)
-
-    @read(committed[@position])
-  }
+  while @position < committed.size { @read(committed[@position]) }
 }
 
 pub fn Reader.answer_to(self, tally: Tally) -> read Answer? {

@@ -141,6 +141,7 @@ proof fn later_log_has_it(sites: [Replica], past: [Replica], a: Replica, b: Repl
       holds(b, at, a.log[at])
     }
   } by {
+    // What was chosen is still choosable, so the later log, being safe, has it.
     chosen_is_choosable(sites, past, voter.log_ballot, at)
   }
 }
@@ -310,6 +311,7 @@ proof fn adopting_is_sound(sites: [Replica], past: [Replica], next: Replica, sen
       later_log_has_it(sites, past, before, sender, at)
     }
 
+    // So the part that's kept matches, and the new log is just the sender's.
     prove has_same_log(sender, next)
   } else {
     prove matches(before, sender)
