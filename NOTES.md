@@ -57,7 +57,8 @@ SPEC.md is a short brief. The owner has confirmed each of these readings.
   are two loads.
 - A site that follows a leader gets the log from that leader. Any other gets it from its neighbors,
   when they differ from it on how much is committed. The log then comes whole, with any end that
-  isn't committed yet. So a winner has often caught up before it's elected, and has nothing to fetch.
+  isn't committed yet. So a winner has often caught up before it's elected, and has nothing to
+  fetch.
 - Any log that reaches a winner before it leads, and improves its own, is reported as a fetch.
 - A tally needs a leader and a majority after it's asked. Once it has had them, its answer can come
   from any neighbor, even in a stall.
@@ -69,9 +70,9 @@ SPEC.md is a short brief. The owner has confirmed each of these readings.
   stall.
 - A run starts in a stall, since nobody has been elected yet.
 - A plan's actions take effect before the rest of their tick, in the order they're written.
-- A run lasts 60 ticks, plus 3 for each site, after the plan's last line, and then until the mine has
-  settled. If that took more than another 9 for each site, it would be a bug, and the command would
-  panic rather than print a summary.
+- A run lasts 60 ticks, plus 3 for each site, after the plan's last line, and then until the mine
+  has settled. If that took more than another 9 for each site, it would be a bug, and the command
+  would panic rather than print a summary.
 - A site's name is one word that has no `-` and doesn't start with `#`. A comment needs a line of
   its own, and a `#` in a label is part of the label.
 - Spaces and tabs in a label are collapsed to one space.

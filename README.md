@@ -51,7 +51,8 @@ that were entered before it. Like a load, a tally needs a leader and a majority,
 Every tick is simulated: four sites run up to a million ticks a second, and 100 sites 100 to 400.
 With 200 sites, even an empty plan can take a minute. A backlog of loads is sent whole, each tick,
 to each neighbor that lacks it. So 5,000 waiting loads on 40 sites need 850 MB, and 80,000 that are
-stuck behind flickering links take 25 seconds on four.
+stuck behind flickering links take 25 seconds on four. On four linked sites, 100,000 loads with a
+tally after each take about a second.
 
 ## How it works
 Each tick, every site sends its neighbors a beacon.
@@ -81,10 +82,15 @@ NOTES.md.
   a leader adds loads (2).
 - **A log has only loads that were entered,** none twice, and each site's in the order they were
   entered (5).
+- **A tally's answer counts the first so many loads that its site knows to be committed,** by origin
+  and with none skipped. They include all that the mine had listed as committed when it was
+  asked (8).
+- **Of its own site's loads, it counts just those entered before it** (9).
+- **A site answers only its own tallies,** once at most and in the order asked (11).
 - **No rival disturbs a working leader** (3). Take a leader and a majority that follows it and has
   promised its ballot, once they have heard that of each other and no newer beacon says otherwise.
   The leader stays in office and in its round, and keeps those votes, unless one of them goes silent
-  to it, or it to one of them.
+  to it, or it to one of them. So no tally or traveling log disturbs it either (part of 12).
 
 For each of a site's decisions in the election, given what it has heard lately (src/election.stet):
 
@@ -98,17 +104,20 @@ For the mine (src/mine.stet):
 - The network delivers only packets that a site has sent.
 - After each tick, the mine's list of committed loads has all that any site knows to be committed,
   and nothing else. Its list of waiting loads has just the others that were entered, in order.
+- The answer that it looks up for a tally is the one that the tally's site holds, if there is one.
 - A site that it calls the working leader holds office, leads, and has links to a majority.
 
 ## What's checked on every run
 Before it prints the summary, the command checks that the mine has settled, and panics if it hasn't.
-That means that no site would change its advert, that linked sites know of the same loads, and that
-any site in office is a working leader that has committed all it knows of. It's proved that no
-summary is printed without that check, and that in a mine that passes it:
+That means that no site would change its advert, that linked sites know of the same loads, tallies
+and commits, and that any site in office is a working leader that has committed all it knows of.
+It's proved that no summary is printed without that check, and that in a mine that passes it:
 
 - If some site can reach a majority, then exactly one site holds office. It can reach a majority,
   and it leads (1).
-- Every load whose site has a path to that leader is committed (6).
+- Every load whose site has a path to that leader is committed (6), and every such tally is
+  answered (10).
+- Any two sites with a path between them know of the same committed loads (7).
 
 ## What's only tested
 - **That the mine does settle, and in time.** This is tried under random link changes on up to 16
@@ -119,7 +128,9 @@ summary is printed without that check, and that in a mine that passes it:
   links. If it needs a voter that's new, or whose link has only just come back, it's safe only once
   they've lasted 2 more ticks, however long it has led (see NOTES.md). This is tried on up to seven
   sites, for a leader that has long been settled and for one that has only just begun.
+- That a tally or the traveling log causes no election or stall at other times (12), and that a
+  tally isn't answered without a leader and a majority after it's asked.
 - That a site hands the election the adverts that it has lately heard, and sends what its neighbors
   lack.
-- The network's delays and cuts, the reading of plans, and the report: which events and stalls it
-  prints, and its words.
+- The network's delays and cuts, the reading of plans, and the report: which events, stalls and
+  answers it prints, in what order, that its counts leave tallies out, and its words.
