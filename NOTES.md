@@ -1,7 +1,10 @@
 # Notes
 
 ## Open questions
-None.
+- **What if only sites on standby can reach a majority?** The standby ticket says that such a site
+  is passed over, and gives no exception. But rule 1 says that leadership settles on some site that
+  can reach a majority. Rule 1 is kept: a site on standby comes last in the order, and is elected
+  if no ready site can be. It then carries on like any leader, even once a ready site could lead.
 
 ## Settled questions
 SPEC.md is a short brief. The owner has confirmed each of these readings.
@@ -46,6 +49,9 @@ SPEC.md is a short brief. The owner has confirmed each of these readings.
 10. Once the links settle, every tally whose site has some path to the leader is answered.
 11. A tally is answered once at most, and one site's tallies in the order asked.
 12. Neither a tally nor the traveling log causes an election or a stall.
+13. A site on standby still counts toward a majority, votes, and passes on loads and the log. Its
+    own loads are committed and its tallies answered, like anyone's.
+14. Neither `standby` nor `ready` ever unseats or stalls a working leader.
 
 ## Other rules
 - A site counts a neighbor as gone after more than 5 ticks without a new beacon. So a short outage
@@ -53,6 +59,13 @@ SPEC.md is a short brief. The owner has confirmed each of these readings.
 - A site goes by whom it has heard in that time, and the report goes by the links as they are. So
   over flickering links, a site may be elected and commit loads during a stall, even one in which
   no site can reach a majority.
+- Elections prefer the ready sites, as they're listed, and then those on standby, as they're listed.
+  If several ready sites gain a majority at about the same time, a later one may be heard first and
+  win. So may a later site on standby, if no ready site can.
+- A site on standby takes office only after a majority has gone on nominating it for 9 more ticks,
+  in which it has heard of no ready site with a majority. That's long enough for one to be heard, so
+  it can't win just by being quicker. A stall that it ends is that much longer. The only site of a
+  mine doesn't wait.
 - Loads from one site are committed in the order they were entered. Two loads with the same label
   are two loads.
 - A site that follows a leader gets the log from that leader. Any other gets it from its neighbors,
