@@ -204,6 +204,10 @@ pub fn Cluster.enter(edit self, me: SiteId, content: Content) {
   @entered.push(entry)
 }
 
+pub fn Cluster.set_standby(edit self, me: SiteId, is_on_standby: Bool) {
+  @sites[me].set_standby(is_on_standby)
+}
+
 pub fn Cluster.tick(edit self, me: SiteId) -> List<Packet> {
   require me < @sites.size
   claim @sent == old @sent + result, @sites.size == old @sites.size, @entered == old @entered

@@ -13,13 +13,22 @@ pub type Stance =
   | follows(SiteId)  // A site that follows itself holds office.
 
 // What a site tells its neighbors about the election.
-pub data Advert { reaches_majority: Bool = false, stance: Stance = :undecided }
+pub data Advert {
+  reaches_majority: Bool = false,
+  is_on_standby: Bool = false,
+  stance: Stance = :undecided,
+}
 
 pub fn Advert.follows(self, site: Int) -> Bool { @stance is :follows(leader) and leader == site }
 
 pub fn Advert.nominates(self, site: Int) -> Bool { @stance is :nominates(pick) and pick == site }
 
 pub fn Advert.backs(self, site: Int) -> Bool { @follows(site) or @nominates(site) }
+
+// Where the site with this advert comes in an election. Those on standby follow all the ready ones.
+pub spec fn Advert.place(self, site: Int, site_count: Int) -> Int {
+  if @is_on_standby { site_count + site } else { site }
+}
 
 pub spec fn is_heard_in_office(site: Int, heard: [Advert?]) -> Bool {
   heard.get(site) is some(some(advert)) and advert.stance is :follows(leader) and leader == site
@@ -58,10 +67,13 @@ pub fn next_advert(me: SiteId, heard: [Advert?]) -> Advert {
     }
   }
 
-  // No such site is passed over for a later one, or for none.
+  // No such site is passed over for one with a later place, or for none.
   claim every site, slot in heard {
     if slot is some(advert) and (if site == me { result } else { advert }).reaches_majority {
-      result.stance is :follows(_) or (result.stance is :nominates(pick) and pick <= site)
+      result.stance is :follows(_)
+        or (result.stance is :nominates(pick)
+          and heard[pick] is some(picked)
+          and picked.place(pick, heard.size) <= advert.place(site, heard.size))
     }
   }
 
@@ -73,11 +85,12 @@ pub fn next_advert(me: SiteId, heard: [Advert?]) -> Advert {
   // Whatever the others say, a leader stays in office while it hears a majority back it.
   claim if was_in_office and 2 * backers > heard.size { result.follows(me) }
 
-  Advert { reaches_majority: hears_majority(heard), stance: next_stance(me, heard) }
+  last = heard[me] else panic("a site always hears its own last advert")
+  Advert { ..last, reaches_majority: hears_majority(heard), stance: next_stance(me, last, heard) }
 }
 
-fn next_stance(me: SiteId, heard: [Advert?]) -> Stance {
-  if heard[me] is some(own) and own.stance is :follows(leader) {
+fn next_stance(me: SiteId, own: Advert, heard: [Advert?]) -> Stance {
+  if own.stance is :follows(leader) {
     is_staying = if leader == me {
       majority_says(heard, advert => advert.backs(me))
     } else {
@@ -93,13 +106,22 @@ fn next_stance(me: SiteId, heard: [Advert?]) -> Stance {
 
   if majority_says(heard, advert => advert.nominates(me)) { return :follows(me) }
 
-  // Every majority includes a site that hears the first-listed site with a majority. So once the
-  // links settle, that site is the only one that can collect enough nominations.
-  for site in 0..heard.size {
-    if is_eligible(site, me, heard) { return :nominates(site) }
+  if nominee(me, heard) is some(pick) { :nominates(pick) } else { :undecided }
+}
+
+// The first-listed ready site with a majority, or else the first such site on standby, since
+// somebody has to lead (rule 1). Every majority includes a site that hears the mine's best choice.
+// So once the links settle, that's the only one that can collect enough nominations.
+fn nominee(me: SiteId, heard: [Advert?]) -> SiteId? {
+  var last_resort: SiteId? = none
+  for site, slot in heard {
+    if slot is some(advert) and is_eligible(site, me, heard) {
+      if not advert.is_on_standby { return site }
+      if last_resort is none { last_resort = site }
+    }
   }
 
-  :undecided
+  last_resort
 }
 
 // A site's own advert is a tick old. Going by that, it could nominate a rival for one tick, and so

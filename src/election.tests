@@ -39,3 +39,22 @@ test "a winner keeps office while its nominators catch up, and leaves when they 
   expect next_advert(0, [strong(:follows(0)), strong(:nominates(0)), none]).follows(0)
   expect not next_advert(0, [strong(:follows(0)), strong(:follows(2)), none]).follows(0)
 }
+
+fn on_standby(stance: Stance) -> Advert? {
+  Advert { reaches_majority: true, is_on_standby: true, stance }
+}
+
+test "a site on standby is passed over for a ready one, even by itself" {
+  heard = [on_standby(:undecided), strong(:undecided), strong(:undecided)]
+  expect next_advert(each(0..3), heard).nominates(1)
+}
+
+test "if no ready site has a majority, the first site on standby that has one is nominated" {
+  heard = [weak(:undecided), on_standby(:undecided), on_standby(:undecided), none, none, none]
+  expect next_advert(0, heard).nominates(1)
+}
+
+test "a site on standby keeps office, and its followers" {
+  heard = [strong(:follows(1)), on_standby(:follows(1)), strong(:undecided)]
+  expect next_advert(each(0..3), heard).follows(1)
+}

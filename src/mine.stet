@@ -89,6 +89,10 @@ pub fn Mine.ask_tally(edit self, site: SiteId) {
   @cluster.enter(site, :tally(@now))
 }
 
+pub fn Mine.set_standby(edit self, site: SiteId, is_on_standby: Bool) {
+  @cluster.set_standby(site, is_on_standby)
+}
+
 // Runs one tick, and returns what happened in it.
 pub fn Mine.step(edit self) -> List<Event> {
   // Each entry that any site knows to be committed has been reported, in the same place.

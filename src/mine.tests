@@ -234,3 +234,42 @@ test "a tally that has had its majority gets its answer from a neighbor, in a st
   expect events.first() == :stalled(:no_majority) and mine.stall?.reason == :no_majority
   expect events.any(event => event is :answered(answer) and answer.loads_from == [0, 0, 0, 0, 1])
 }
+
+test "a stale ready site is elected with the vote of one on standby, and gets its log" (seed: Int) {
+  var mine = led_by_first(3, [1], seed)
+  mine.set_standby(1, true)
+  mine.enter_load(1, "a")
+  expect mine.settle() is [:committed(0, 0, _)]
+
+  mine.change_links(:only([(1, 2)]))
+  _ = mine.settle()
+  expect mine.working_leader() == 2 and mine.known() == [1, 1, 1]
+}
+
+test "a leader that's put on standby carries on, and is passed over at the next election" (
+  seed: Int,
+) {
+  var mine = led_by_first(3, [1], seed)
+  mine.set_standby(0, true)
+  expect mine.settle().is_empty()
+
+  mine.change_links(:only([]))
+  _ = mine.settle()
+  mine.change_links(:only([(0, 1)]))
+  _ = mine.settle()
+  expect mine.working_leader() == 1
+
+  mine.set_standby(0, false)
+  expect mine.settle().is_empty()
+}
+
+test "a site on standby leads if no other can, and carries on once another could" (seed: Int) {
+  var mine = Mine(5, seed)
+  mine.set_standby(2, true)
+  mine.change_links(:only([(2, 0), (2, 1)]))
+  _ = mine.settle()
+  expect mine.working_leader() == 2
+
+  mine.change_links(:heal)
+  expect mine.settle().is_empty()
+}

@@ -134,6 +134,9 @@ pub fn Site.is_leading(self) -> Bool { @holds_office() and @replica.is_leading()
 
 pub fn Site.enter(edit self, content: Content) -> Entry { @inbox.enter(@me, content) }
 
+// The others learn of it from this site's next beacons.
+pub fn Site.set_standby(edit self, is_on_standby: Bool) { @advert.is_on_standby = is_on_standby }
+
 // Every log under a site's own ballot came from that site, so none can be better than its own.
 pub spec fn Site.is_plausible(self, message: Message) -> Bool {
   if message is :log(piece) and piece.ballot.round > 0 and piece.ballot.site == @me {
