@@ -22,6 +22,7 @@ type Trial {
   entered: List<Entered> = [],
   committed: List<Text> = [],
   asked: List<Asked> = [],
+  on_standby: Set<Size> = Set(),
   stall: Stall? = none,  // What the events so far say.
 }
 
@@ -57,6 +58,11 @@ fn Trial.ask(edit self, site: Size) {
   own = @entered.count(load => load.site == site)
   @asked.push(Asked { site, tick: @mine.now, committed: @committed.size, own })
   @mine.ask_tally(site)
+}
+
+fn Trial.switch_standby(edit self, site: Size) {
+  if @on_standby.has(site) { _ = @on_standby.swap_remove(site) } else { @on_standby.add(site) }
+  @mine.set_standby(site, @on_standby.has(site))
 }
 
 fn Trial.is_linked(self, a: Size, b: Size) -> Bool { @links.has(link_between(a, b)) }
@@ -344,6 +350,27 @@ test "a leader that has heard from its voters is safe from its first tick" (
     var fork = copy trial
     expect team.leader == hub and fork.besiege(team, edit rng) is none
   }
+}
+
+test "a site on standby wins no election that a ready site could, however the packets race" (
+  site_count: SiteCount,
+  seed: Int,
+) {
+  set_time_limit(120s)
+  var trial = Trial(site_count, seed), rng = random.stream(seed, 1)
+  for _ in 0..8 {
+    trial.switch_standby(rng.below(site_count))
+    trial.shuffle_links(edit rng, [])
+    can_ready_site_win = trial.mine.sites().any(site => {
+      trial.has_majority(site.me) and not trial.on_standby.has(site.me)
+    })
+
+    for event in trial.run(mine.settling_ticks(site_count)) {
+      if event is :elected(site, _) and can_ready_site_win { expect not trial.on_standby.has(site) }
+    }
+  }
+
+  _ = trial.settle()
 }
 
 fn map_of_four(bits: Int) -> List<Link> {

@@ -5,6 +5,10 @@
 // none if the site has gone silent. A site always hears its own last advert.
 import ./quorum { SiteId, is_majority }
 
+// A site on standby holds back from office for this many ticks, so that it can't win just by being
+// heard before a ready site is.
+pub const standby_wait = 9
+
 // Only nominations elect a site. If following counted too, a site that had just left office could
 // be put back by the late echo of its old followers, and two sites could do that in turn forever.
 pub type Stance =
@@ -16,6 +20,7 @@ pub type Stance =
 pub data Advert {
   reaches_majority: Bool = false,
   is_on_standby: Bool = false,
+  ticks_waited: u8 = 0,  // How long it has been holding back from an office that it could take.
   stance: Stance = :undecided,
 }
 
@@ -55,8 +60,14 @@ pub fn next_advert(me: SiteId, heard: [Advert?]) -> Advert {
   spec hears_leader = any site in 0..heard.size { site != me and is_heard_in_office(site, heard) }
   claim if hears_leader { result.stance is :follows(_) }
 
-  // If it hears none, a majority of nominations wins office.
-  claim if not hears_leader and 2 * nominations > heard.size { result.follows(me) }
+  // If it hears none, a majority of nominations wins a ready site office. One on standby may choose
+  // another site, or else it counts off a tick of its wait.
+  claim if not hears_leader and 2 * nominations > heard.size and not result.follows(me) {
+    result.is_on_standby
+      and if result.nominates(me) {
+        heard[me] is some(own) and own.ticks_waited < result.ticks_waited <= standby_wait
+      }
+  }
 
   // Only a site that says it can reach a majority is nominated.
   claim if result.stance is :nominates(pick) {
@@ -86,7 +97,14 @@ pub fn next_advert(me: SiteId, heard: [Advert?]) -> Advert {
   claim if was_in_office and 2 * backers > heard.size { result.follows(me) }
 
   last = heard[me] else panic("a site always hears its own last advert")
-  Advert { ..last, reaches_majority: hears_majority(heard), stance: next_stance(me, last, heard) }
+  stance = next_stance(me, last, heard)
+  is_waiting = stance == :nominates(me) and is_nominated(me, heard)
+  Advert {
+    reaches_majority: hears_majority(heard),
+    is_on_standby: last.is_on_standby,
+    ticks_waited: if is_waiting { last.ticks_waited + 1 } else { 0 },
+    stance,
+  }
 }
 
 fn next_stance(me: SiteId, own: Advert, heard: [Advert?]) -> Stance {
@@ -104,9 +122,10 @@ fn next_stance(me: SiteId, own: Advert, heard: [Advert?]) -> Stance {
     if site != me and holds_office(site, heard) { return :follows(site) }
   }
 
-  if majority_says(heard, advert => advert.nominates(me)) { return :follows(me) }
-
-  if nominee(me, heard) is some(pick) { :nominates(pick) } else { :undecided }
+  pick = nominee(me, heard) else return :undecided
+  has_waited = own.ticks_waited >= standby_wait or heard.size == 1  // A lone site has no rival.
+  may_win = not own.is_on_standby or (pick == me and has_waited)
+  if may_win and is_nominated(me, heard) { :follows(me) } else { :nominates(pick) }
 }
 
 // The first-listed ready site with a majority, or else the first such site on standby, since
@@ -132,6 +151,10 @@ fn is_eligible(site: SiteId, me: SiteId, heard: [Advert?]) -> Bool {
 }
 
 fn hears_majority(heard: [Advert?]) -> Bool { majority_says(heard, _ => true) }
+
+fn is_nominated(me: SiteId, heard: [Advert?]) -> Bool {
+  majority_says(heard, advert => advert.nominates(me))
+}
 
 fn holds_office(site: SiteId, heard: [Advert?]) -> Bool {
   heard.get(site) is some(some(advert)) and advert.follows(site)

@@ -58,3 +58,26 @@ test "a site on standby keeps office, and its followers" {
   heard = [strong(:follows(1)), on_standby(:follows(1)), strong(:undecided)]
   expect next_advert(each(0..3), heard).follows(1)
 }
+
+// Site 0 is on standby, and hears the same from the others for some ticks.
+fn after_hearing(ticks: Int, own: Advert?, others: [Advert?]) -> Advert {
+  var heard: List<Advert?> = [own] + others
+  for _ in 1..ticks { heard[0] = next_advert(0, heard) }
+  next_advert(0, heard)
+}
+
+test "a site on standby waits before it takes office, and starts over if it loses a nomination" {
+  voters = [weak(:nominates(0)), none]
+  waiting = after_hearing(standby_wait, on_standby(:nominates(0)), voters)
+  expect waiting.nominates(0) and after_hearing(1, waiting, voters).follows(0)
+
+  dropped = after_hearing(1, waiting, [weak(:nominates(2)), none])
+  expect after_hearing(standby_wait, dropped, voters) == waiting
+}
+
+test "a site on standby gives way to a ready one, even at the end of its wait" {
+  waiting = after_hearing(standby_wait, on_standby(:nominates(0)), [weak(:nominates(0)), none])
+  expect after_hearing(1, waiting, [weak(:nominates(0)), strong(:undecided)]).nominates(2)
+}
+
+expect next_advert(0, [on_standby(:nominates(0))]).follows(0)

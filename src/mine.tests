@@ -273,3 +273,12 @@ test "a site on standby leads if no other can, and carries on once another could
   mine.change_links(:heal)
   expect mine.settle().is_empty()
 }
+
+test "a site on standby doesn't win by being heard before a ready one" {
+  for seed in 0..500 {
+    var mine = Mine(5, seed)
+    for site in 0..4 { mine.set_standby(site, true) }
+    mine.change_links(:only([(0, 1), (0, 2), (4, 2), (4, 3)]))
+    expect mine.settle() is [:stalled(:electing), :elected(4, 0), :leads(4, 1), :resumed(_)]
+  }
+}

@@ -1,5 +1,6 @@
 // The simulated radios. A link works both ways or not at all, and nothing is relayed.
 import random
+import ./election
 import ./quorum { SiteId, is_majority }
 import ./site { Packet }
 
@@ -8,6 +9,10 @@ pub const max_delay = 3
 
 // Delays alone never make a linked neighbor seem silent.
 expect max_delay < site.patience
+
+// A site on standby waits for three packets in turn: one tells a ready site of its majority, the
+// next tells a voter, and the last takes back that voter's nomination.
+expect 3 * max_delay <= election.standby_wait
 
 pub type Link = (SiteId, SiteId)
 

@@ -157,6 +157,7 @@ test "on the slowest radios, a run is long enough for a stale winner and the lon
 
   // The hub has a bare majority. The other sites form a chain from there down to site 0.
   first_spoke = hub - count / 2
+  sites[hub].set_standby(each(false, true))
   _ = sites[0].enter(:load("far"))
   run_slowly(edit sites, mine.settling_ticks(count), (low, high) => {
     if low < first_spoke { high == low + 1 } else { high == hub }
