@@ -6,8 +6,9 @@ import ./report
 
 // Simulates mine sites that elect a leader over broken radio links, and prints leaders, stalls,
 // committed loads and tallies. PLAN starts with a line such as `sites pit crusher port`. Each later
-// line is a tick and one of `cut A-B...`, `join A-B...`, `only A-B...`, `heal`, `load SITE LABEL`
-// or `tally SITE`.
+// line is a tick and one of `cut A-B...`, `join A-B...`, `only A-B...`, `heal`, `load SITE LABEL`,
+// `tally SITE`, `standby SITE` or `ready SITE`. A site on standby comes last in elections, until
+// it's ready again.
 data Options {
   file: cli.File?,  // the plan, or standard input if it's left out
   seed: Int = 1,    // chooses the radio delays

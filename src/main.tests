@@ -265,3 +265,178 @@ test "a tally needs just one site, which has to be listed" with scenarios {
       == refusal("line 2: {plan.Problem.bad_action.message()}")
   })
 }
+
+test "a site on standby is passed over, but its load and its tally go through" with scenarios {
+  with_tool(() => {
+    input = """
+      sites pit crusher yard port dam
+      0 only port-pit port-crusher port-yard port-dam
+      30 heal
+      50 standby pit
+      100 cut port-pit port-crusher port-yard port-dam
+      150 load pit train 101
+      150 tally pit
+      """
+
+    stdout = """
+      leader: crusher
+      committed: 1 load (known at pit 1, crusher 1, yard 1, port 0, dam 1)
+      tally at pit, asked at tick 150: 1 load (from pit 1, crusher 0, yard 0, port 0, dam 0)
+
+      """
+
+    expect run_command("--summary", input: input) == CommandResult { stdout }
+  })
+}
+
+test "a site that's ready again has its old place, and a repeated action changes nothing"
+    with scenarios {
+  with_tool(() => {
+    input = """
+      sites pit crusher yard port dam
+      0 only port-pit port-crusher port-yard port-dam
+      30 heal
+      40 ready pit
+      50 standby pit
+      60 standby pit
+      70 ready pit
+      100 cut port-pit port-crusher port-yard port-dam
+      150 load dam train 101
+      """
+
+    stdout = """
+      leader: pit
+      committed: 1 load (known at pit 1, crusher 1, yard 1, port 0, dam 1)
+
+      """
+
+    expect run_command("--summary --seed 7", input: input) == CommandResult { stdout }
+  })
+}
+
+test "the only ready site of a majority is elected by those on standby" with scenarios {
+  with_tool(() => {
+    input = """
+      sites pit crusher yard port dam
+      0 only port-pit port-crusher port-yard port-dam
+      30 heal
+      40 load dam train 101
+      50 standby crusher
+      50 standby pit
+      100 only pit-crusher pit-yard crusher-yard
+      150 load crusher train 102
+      160 load dam train 103
+      """
+
+    stdout = """
+      leader: yard
+      committed: 2 loads (known at pit 2, crusher 2, yard 2, port 1, dam 1)
+      waiting at dam: train 103
+
+      """
+
+    expect run_command("--summary", input: input) == CommandResult { stdout }
+  })
+}
+
+test "a leader that's put on standby carries on" with scenarios {
+  with_tool(() => {
+    input = """
+      sites pit crusher yard port dam
+      0 only port-pit port-crusher port-yard port-dam
+      30 heal
+      50 standby port
+      100 load yard train 101
+      """
+
+    stdout = """
+      leader: port
+      committed: 1 load (known at pit 1, crusher 1, yard 1, port 1, dam 1)
+
+      """
+
+    expect run_command("--summary", input: input) == CommandResult { stdout }
+  })
+}
+
+test "a site on standby passes on loads and the log, and calls no election once it's ready"
+    with scenarios {
+  with_tool(() => {
+    input = """
+      sites pit crusher yard port dam
+      0 only port-pit port-crusher port-yard port-dam
+      30 heal
+      50 standby pit
+      100 cut port-pit port-crusher port-yard port-dam
+      150 join pit-port
+      160 load port train 101
+      250 cut pit-port
+      260 ready pit
+      """
+
+    stdout = """
+      leader: crusher
+      committed: 1 load (known at pit 1, crusher 1, yard 1, port 1, dam 1)
+
+      """
+
+    expect run_command("--summary", input: input) == CommandResult { stdout }
+  })
+}
+
+test "a site can be put on standby while it's cut off" with scenarios {
+  with_tool(() => {
+    input = """
+      sites pit yard port
+      0 only
+      10 standby pit
+      20 load pit train 101
+      50 join pit-yard
+      """
+
+    stdout = """
+      leader: yard
+      committed: 1 load (known at pit 1, yard 1, port 0)
+
+      """
+
+    expect run_command("--summary", input: input) == CommandResult { stdout }
+  })
+}
+
+test "standby and ready need just one site, which has to be listed" with scenarios {
+  with_tool(() => {
+    expect run_command("", input: "sites pit yard port\n20 standby dam\n")
+      == refusal("line 2: there's no site named 'dam'")
+    expect run_command("", input: "sites pit yard port\n20 standby pit\n30 ready pit yard\n")
+      == refusal("line 3: {plan.Problem.bad_action.message()}")
+  })
+}
+
+test "standby and ready are repeated in the report, and add no other line" with scenarios {
+  with_tool(() => {
+    stdout = """
+          0  > standby pit
+          0  stall: no working leader yet
+          1  pit is elected, with 0 loads in its log
+          1  pit leads, in round 1
+          1  stall ends after 1 tick
+         10  > standby pit
+         20  > ready pit
+
+      leader: pit
+      committed: 0 loads (known at pit 0)
+
+      """
+
+    input = "sites pit\n0 standby pit\n10 standby pit\n20 ready pit"
+    expect run_command("", input: input) == CommandResult { stdout }
+  })
+}
+
+test "the help gives standby and ready" with scenarios {
+  with_tool(() => {
+    help = run_command("--help").stdout
+    expect help.contains("`standby SITE`") and help.contains("`ready SITE`")
+  })
+}

@@ -2,7 +2,12 @@
 import ./network { Link, LinkChange }
 import ./quorum { SiteId }
 
-pub type Action = change_links(LinkChange) | load(site: SiteId, label: Text) | tally(site: SiteId)
+pub type Action =
+  | change_links(LinkChange)
+  | load(site: SiteId, label: Text)
+  | tally(site: SiteId)
+  | standby(site: SiteId)
+  | ready(site: SiteId)
 
 pub data Step { tick: Size, action: Action }
 
@@ -32,8 +37,8 @@ pub fn Problem.message(self) -> Text {
     :repeated_name(name) => "'{name}' is listed twice"
     :bad_tick(word) => "expected a tick from 0 to 2^56, but found '{word}'"
     :out_of_order => "this tick is earlier than the one above it"
-    :bad_action =>
-      "expected 'cut LINKS', 'join LINKS', 'only LINKS', 'heal', 'load SITE LABEL' or 'tally SITE'"
+    :bad_action => "expected 'cut LINKS', 'join LINKS', 'only LINKS', 'heal', 'load SITE LABEL', "
+      + "'tally SITE', 'standby SITE' or 'ready SITE'"
     :bad_link(word) => "expected a link between two sites, as in pit-port, but found '{word}'"
     :unknown_site(name) => "there's no site named '{name}'"
     :unprintable => "this line has a control character"
@@ -83,6 +88,8 @@ fn Plan.add_step(edit self, time: Str, words: [Str]) {
     ["heal"] => :change_links(:heal)
     ["load", name, _, ..] => :load(@site(name), words[2..].join(" "))
     ["tally", name] => :tally(@site(name))
+    ["standby", name] => :standby(@site(name))
+    ["ready", name] => :ready(@site(name))
     else => fail Problem.bad_action
   }
 

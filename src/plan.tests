@@ -10,6 +10,8 @@ test "reads every kind of line" {
     7 only
     9 heal
     9 tally yard
+    10 standby port
+    11 ready pit
     """)
 
   expect plan.names == ["pit", "yard", "port"]
@@ -21,6 +23,8 @@ test "reads every kind of line" {
     Step { tick: 7, action: :change_links(:only([])) },
     Step { tick: 9, action: :change_links(:heal) },
     Step { tick: 9, action: :tally(1) },
+    Step { tick: 10, action: :standby(2) },
+    Step { tick: 11, action: :ready(0) },
   ]
 }
 
@@ -50,6 +54,12 @@ test problem_in {
   "sites a\n1 tally"                     => :bad_action
   "sites a\n1 tally a a"                 => :bad_action
   "sites a\n1 tally c"                   => :unknown_site("c")
+  "sites a\n1 standby"                   => :bad_action
+  "sites a\n1 standby a a"               => :bad_action
+  "sites a\n1 standby c"                 => :unknown_site("c")
+  "sites a\n1 ready"                     => :bad_action
+  "sites a\n1 ready a a"                 => :bad_action
+  "sites a\n1 ready c"                   => :unknown_site("c")
   "sites a b\n1 cut a"                   => :bad_link("a")
   "sites a b\n1 cut a-"                  => :bad_link("a-")
   "sites a b\n1 cut a-a"                 => :bad_link("a-a")
@@ -75,6 +85,8 @@ const sample_lines: List<Text> = [
   "3 only",
   "4 heal",
   "5 tally port",
+  "6 standby pit",
+  "7 ready pit",
 ]
 
 fn is_refused_or_read_as_sample(text: Str) -> Bool {

@@ -26,6 +26,8 @@ fn run(plan: Plan, seed: Int, print: fn(Str)) -> Mine {
       :change_links(change) => world.change_links(change)
       :load(site, label) => world.enter_load(site, label)
       :tally(site) => world.ask_tally(site)
+      :standby(site) => world.set_standby(site, true)
+      :ready(site) => world.set_standby(site, false)
     }
   }
 
@@ -58,6 +60,8 @@ fn describe_action(action: Action, names: [Text]) -> Text {
     :change_links(:heal) => "heal"
     :load(site, label) => "load {names[site]} {label}"
     :tally(site) => "tally {names[site]}"
+    :standby(site) => "standby {names[site]}"
+    :ready(site) => "ready {names[site]}"
   }
 }
 
