@@ -18,6 +18,7 @@ data Asked { site: Size, tick: Size, committed: Size, own: Size, answer: Answer?
 type Trial {
   mine: Mine,
   site_count: Size,
+  uses_standby: Bool,  // Whether each shuffle of the links also switches one site's standby.
   links: List<Link>,
   entered: List<Entered> = [],
   committed: List<Text> = [],
@@ -39,8 +40,8 @@ fn all_pairs(site_count: Size) -> List<Link> {
   pairs
 }
 
-fn Trial.new(site_count: Size, seed: Int) -> Trial {
-  Trial { mine: Mine(site_count, seed), site_count, links: all_pairs(site_count) }
+fn Trial.new(site_count: Size, seed: Int, uses_standby: Bool = false) -> Trial {
+  Trial { mine: Mine(site_count, seed), site_count, uses_standby, links: all_pairs(site_count) }
 }
 
 fn Trial.set_links(edit self, take links: List<Link>) {
@@ -169,6 +170,7 @@ fn Trial.check_answer(edit self, answer: Answer) {
 fn Trial.shuffle_links(edit self, edit rng: Rng, kept: [Link]) {
   percent_up = rng.between(20, 80)
   @set_links(all_pairs(@site_count).filter(link => kept.has(link) or rng.below(100) < percent_up))
+  if @uses_standby { @switch_standby(rng.below(@site_count)) }
 }
 
 // Most maps last less than an election does, so that elections are cut off at every stage.
@@ -231,7 +233,7 @@ test "after any churn, leadership settles, the loads are committed and the talli
   seed: Int,
 ) {
   set_time_limit(120s)
-  var trial = Trial(site_count, seed), rng = random.stream(seed, 1)
+  var trial = Trial(site_count, seed, uses_standby: each(false, true)), rng = random.stream(seed, 1)
   _ = trial.churn(edit rng, [])
   _ = trial.settle()
 
@@ -261,7 +263,7 @@ test "while a leader keeps a bare majority, nothing that the other links do dist
   set_time_limit(120s)
 
   // The first churn leaves some sites with stale logs, and with promises to failed candidates.
-  var trial = Trial(site_count, seed), rng = random.stream(seed, 1)
+  var trial = Trial(site_count, seed, uses_standby: each(false, true)), rng = random.stream(seed, 1)
   _ = trial.churn(edit rng, [])
   hub = rng.below(site_count)
   trial.set_links(all_pairs(site_count).filter(((a, b)) => a == hub or b == hub))
@@ -314,7 +316,7 @@ test "a leader that has only just begun to work is safe within one delay" (
   seed: Int,
 ) {
   set_time_limit(120s)
-  var trial = Trial(site_count, seed), rng = random.stream(seed, 1)
+  var trial = Trial(site_count, seed, uses_standby: each(false, true)), rng = random.stream(seed, 1)
   for _ in 0..150 {
     if rng.below(10) == 0 { trial.shuffle_links(edit rng, []) }
     if not trial.run(1).any(event => event is :resumed(_)) { continue }
@@ -332,7 +334,7 @@ test "a leader that has heard from its voters is safe from its first tick" (
   seed: Int,
 ) {
   set_time_limit(120s)
-  var trial = Trial(site_count, seed), rng = random.stream(seed, 1)
+  var trial = Trial(site_count, seed, uses_standby: each(false, true)), rng = random.stream(seed, 1)
   var order = List.filled_by(site_count, site => Size(site))
   rng.shuffle(edit order)
   hub = order[0]
@@ -357,9 +359,8 @@ test "a site on standby wins no election that a ready site could, however the pa
   seed: Int,
 ) {
   set_time_limit(120s)
-  var trial = Trial(site_count, seed), rng = random.stream(seed, 1)
+  var trial = Trial(site_count, seed, uses_standby: true), rng = random.stream(seed, 1)
   for _ in 0..8 {
-    trial.switch_standby(rng.below(site_count))
     trial.shuffle_links(edit rng, [])
     can_ready_site_win = trial.mine.sites().any(site => {
       trial.has_majority(site.me) and not trial.on_standby.has(site.me)
@@ -371,6 +372,32 @@ test "a site on standby wins no election that a ready site could, however the pa
   }
 
   _ = trial.settle()
+}
+
+// Rules 13 and 14. The hub needs every vote, and each site in the chain has to pass things on.
+test "under a working leader, standby changes nothing that happens, nor when" (
+  site_count: SiteCount,
+  seed: Int,
+) {
+  set_time_limit(120s)
+  var plain = Trial(site_count, seed), rng = random.stream(seed, 1)
+  var order = List.filled_by(site_count, site => Size(site))
+  rng.shuffle(edit order)
+  plain.set_links(hub_with_tail(order))
+  expect plain.settle() is not none
+
+  var switched = copy plain
+  for _ in 0..60 {
+    switched.switch_standby(rng.below(site_count))
+    site = rng.below(site_count)
+    plain.enter(site)
+    plain.ask(site)
+    switched.enter(site)
+    switched.ask(site)
+    expect switched.run(1) == plain.run(1)
+  }
+
+  expect switched.settle() == plain.settle()
 }
 
 fn map_of_four(bits: Int) -> List<Link> {
@@ -414,7 +441,7 @@ test "a larger mine settles in time, even if its loads then have a long way to g
   seed: Int,
 ) {
   set_time_limit(120s)
-  var trial = Trial(site_count, seed), rng = random.stream(seed, 1)
+  var trial = Trial(site_count, seed, uses_standby: each(false, true)), rng = random.stream(seed, 1)
   _ = trial.churn(edit rng, [], maps: 4)
 
   var order = List.filled_by(site_count, site => Size(site))

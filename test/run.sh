@@ -39,6 +39,11 @@ grep -q '^leader: s150$' out
 test "$(grep -c '^waiting' out)" = 0
 grep -q '^tally at s0, asked at tick 20: 1 load (from s0 1, ' out
 
+# The same mine does as well with every site on standby.
+awk 'BEGIN { for (i = 0; i <= 150; i++) print "20 standby s" i }' >> chain.plan
+"$PROGRAM" --summary chain.plan > summary
+sed '1,/^$/d' out | cmp - summary
+
 # Four linked sites take 100,000 loads with a tally after each, all at once and then one a tick.
 for gap in 0 1; do
   awk -v gap=$gap 'BEGIN {
