@@ -48,8 +48,14 @@ pub type Cluster {
   claim every site in @sites { @past.has(site.replica) }
   claim every method { (old @past).is_prefix_of(@past) }
 
-  // Rule 3. No packet breaks up a working team, whoever sent it. Nor does any site's tick, unless
-  // that site is in the team and has lost touch with it (see `tick`).
+  // Only `set_standby` changes who is on standby.
+  claim every method except [set_standby] {
+    every me, site in old @sites { @sites[me].advert.is_on_standby == site.advert.is_on_standby }
+  }
+
+  // Rules 3 and 14. No packet breaks up a working team, whoever sent it, and no change of standby.
+  // Nor does any site's tick, unless that site is in the team and has lost touch with it (see
+  // `tick`).
   claim every method except [tick] {
     every team: Team {
       if (old self).is_working(team) { @is_working(team) }
@@ -205,6 +211,9 @@ pub fn Cluster.enter(edit self, me: SiteId, content: Content) {
 }
 
 pub fn Cluster.set_standby(edit self, me: SiteId, is_on_standby: Bool) {
+  claim @sites.size == old @sites.size, @sites[me].advert.is_on_standby == is_on_standby
+  claim every other, site in @sites { other == me or site == (old @sites)[other] }
+
   @sites[me].set_standby(is_on_standby)
 }
 

@@ -69,6 +69,24 @@ pub fn next_advert(me: SiteId, heard: [Advert?]) -> Advert {
       }
   }
 
+  // No election puts a site on standby, or takes it off.
+  claim heard[me] is some(own) and result.is_on_standby == own.is_on_standby
+
+  // A site on standby doesn't take office while it hears a ready site that could, or before it has
+  // waited for one.
+  claim if result.is_on_standby and result.follows(me) and not was_in_office {
+    (every slot in heard {
+      if slot is some(advert) and advert.reaches_majority { advert.is_on_standby }
+    }) and (heard.size == 1 or (heard[me] is some(own) and own.ticks_waited >= standby_wait))
+  }
+
+  // The wait counts one tick at a time, and starts over after any in which the site couldn't win.
+  claim if result.ticks_waited > 0 and heard[me] is some(own) {
+    result.ticks_waited == own.ticks_waited + 1
+      and result.nominates(me)
+      and 2 * nominations > heard.size
+  }
+
   // Only a site that says it can reach a majority is nominated.
   claim if result.stance is :nominates(pick) {
     if pick == me {
@@ -132,15 +150,25 @@ fn next_stance(me: SiteId, own: Advert, heard: [Advert?]) -> Stance {
 // somebody has to lead (rule 1). Every majority includes a site that hears the mine's best choice.
 // So once the links settle, that's the only one that can collect enough nominations.
 fn nominee(me: SiteId, heard: [Advert?]) -> SiteId? {
-  var last_resort: SiteId? = none
-  for site, slot in heard {
+  claim if result is some(pick) { pick < heard.size and is_eligible(pick, me, heard) }
+  claim every site, slot in heard {
     if slot is some(advert) and is_eligible(site, me, heard) {
-      if not advert.is_on_standby { return site }
-      if last_resort is none { last_resort = site }
+      result is some(pick)
+        and heard[pick] is some(picked)
+        and picked.place(pick, heard.size) <= advert.place(site, heard.size)
     }
   }
 
-  last_resort
+  first_eligible(me, heard, is_on_standby: false)
+    else first_eligible(me, heard, is_on_standby: true)
+}
+
+fn first_eligible(me: SiteId, heard: [Advert?], is_on_standby: Bool) -> SiteId? {
+  for site, slot in heard {
+    if slot?.is_on_standby == is_on_standby and is_eligible(site, me, heard) { return site }
+  }
+
+  none
 }
 
 // A site's own advert is a tick old. Going by that, it could nominate a rival for one tick, and so

@@ -190,6 +190,7 @@ pub fn Site.tick(edit self) -> List<Packet> {
   claim @me == old @me, @site_count() == old @site_count()
   claim every peer: Int { @last_beacon(peer) == (old self).last_beacon(peer) }
   claim every packet in result { @may_send(packet) }
+  claim @advert.is_on_standby == old @advert.is_on_standby
   claim @is_fair_turn(old @replica)
   claim @inbox == old @inbox, @has_added_in_order(old @replica.log)
 

@@ -35,12 +35,15 @@ spec fn is_steady(me: Int, adverts: [Advert], network: Network) -> Bool {
       and is_in_office(adverts, leader)
       and (leader != me
         or (own.reaches_majority and 2 * backers(adverts, network, me) > adverts.size))
-    else => 2 * nominations(adverts, network, me) <= adverts.size
+    else => (not own.nominates(me) or 2 * nominations(adverts, network, me) <= adverts.size)
       and every site, advert in adverts {
         if network.is_linked(me, site) {
           not is_in_office(adverts, site)
             and if advert.reaches_majority {
-              own.stance is :nominates(pick) and pick <= site and adverts[pick].reaches_majority
+              own.stance is :nominates(pick)
+                and pick < adverts.size
+                and adverts[pick].reaches_majority
+                and adverts[pick].place(pick, adverts.size) <= advert.place(site, adverts.size)
             }
         }
       }
@@ -65,14 +68,16 @@ spec fn is_over(adverts: [Advert], network: Network) -> Bool {
     and every site in 0..adverts.size { is_steady(site, adverts, network) }
 }
 
-// With nobody in office, the first site with a majority is nominated by all of its neighbors.
+// With nobody in office, the best-placed site with a majority is nominated by all of its neighbors.
 proof fn someone_holds_office(adverts: [Advert], network: Network) {
   require is_over(adverts, network)
   claim if any site in 0..adverts.size { network.has_majority(site) } {
     any site in 0..adverts.size { is_in_office(adverts, site) }
   }
 
-  if adverts.find_where(advert => advert.reaches_majority) is some(first) {
+  spec first_ready =
+    adverts.find_where(advert => advert.reaches_majority and not advert.is_on_standby)
+  if (first_ready else adverts.find_where(advert => advert.reaches_majority)) is some(first) {
     if every site in 0..adverts.size { not is_in_office(adverts, site) } {
       prove every site in 0..adverts.size {
         if network.is_linked(first, site) { is_nominating(adverts, network, first, site) }
