@@ -35,6 +35,8 @@ Blank lines and lines that start with `#` are skipped. Every link works at first
 | `heal` | Every link works. |
 | `load SITE LABEL` | A load is entered at that site. The label is the rest of the line. |
 | `tally SITE` | That site asks how the log stands. |
+| `standby SITE` | That site is passed over in elections, if a ready one can reach a majority. |
+| `ready SITE` | That site has its old place in elections again. Every site starts ready. |
 
 A packet takes 1 to 3 ticks, as `--seed` chooses, so the same plan and seed give the same output.
 The run goes on until the mine has settled, and ends with the leader, the count of committed loads,
@@ -48,6 +50,10 @@ A tally's answer counts the first so many committed loads, by the site where eac
 They include every load that was committed before it was asked, and just those of the site's own
 that were entered before it. Like a load, a tally needs a leader and a majority, so it may wait.
 
+Neither `standby` nor `ready` calls an election, so a leader carries on. A site on standby works
+like any other, apart from coming last in elections. If only such sites can reach a majority, one of
+them is elected, after 9 more ticks of waiting for a ready one.
+
 Every tick is simulated: four sites run up to a million ticks a second, and 100 sites 100 to 400.
 With 200 sites, even an empty plan can take a minute. A backlog of loads is sent whole, each tick,
 to each neighbor that lacks it. So 5,000 waiting loads on 40 sites need 850 MB, and 80,000 that are
@@ -58,8 +64,9 @@ tally after each take about a second.
 Each tick, every site sends its neighbors a beacon.
 
 - **Electing** (src/election.stet). A site advertises whether it hears a majority, and nominates the
-  first-listed site that says so. A majority of nominations wins. Followers stay with the winner for
-  as long as they hear it in office, and it stays for as long as a majority backs it.
+  first-listed ready site that says so, or else the first on standby. A majority of nominations
+  wins. Followers stay with the winner for as long as they hear it in office, and it stays for as
+  long as a majority backs it.
 - **Catching up** (src/replica.stet). As in Paxos, the winner takes a new ballot, collects promises
   from a majority and fetches the best of their logs. Only then does it add loads.
 - **Loads** (src/entries.stet) pass from neighbor to neighbor until they find the leader.
@@ -72,9 +79,9 @@ src/mine.stet runs them on the network.
 
 ## What's proved
 These are about the sites that the command runs. They hold for any number of sites, in whatever
-order they tick, and however packets are lost, repeated, delayed or reordered (src/cluster.stet).
-They're about calls that return: it isn't proved that nothing panics. The numbers are the rules in
-NOTES.md.
+order they tick, whichever are on standby, and however packets are lost, repeated, delayed or
+reordered (src/cluster.stet). They're about calls that return: it isn't proved that nothing panics.
+The numbers are the rules in NOTES.md.
 
 - **No two sites ever have different committed loads at the same position,** and no site takes one
   back (4).
@@ -90,14 +97,19 @@ NOTES.md.
 - **No rival disturbs a working leader** (3). Take a leader and a majority that follows it and has
   promised its ballot, once they have heard that of each other and no newer beacon says otherwise.
   The leader stays in office and in its round, and keeps those votes, unless one of them goes silent
-  to it, or it to one of them. So no tally or traveling log disturbs it either (part of 12).
+  to it, or it to one of them. So no tally or traveling log disturbs it either (part of 12), and nor
+  does `standby` or `ready` (part of 14).
+- **A site stays on standby, or ready, until that's changed at the site itself.**
 
 For each of a site's decisions in the election, given what it has heard lately (src/election.stet):
 
 - It takes office only on a majority of nominations, and keeps it exactly while a majority backs it.
 - It follows only a site that it hears in office, and stays with that site while it does.
-- If it hears nobody else in office, a majority of nominations does put it in office.
-- If it follows nobody, it nominates the first site that says it can reach a majority.
+- If it hears nobody else in office, a majority of nominations does put a ready site in office.
+- On standby, it never takes office while it hears a ready site say that it can reach a majority.
+  Nor does it before it has waited, unless it's the mine's only site.
+- If it follows nobody, it nominates the first ready site that says it can reach a majority, or else
+  the first on standby that says so.
 
 For the mine (src/mine.stet):
 
@@ -119,6 +131,8 @@ It's proved that no summary is printed without that check, and that in a mine th
   answered (10).
 - Any two sites with a path between them know of the same committed loads (7).
 
+None of those makes an exception for a site on standby (part of 13).
+
 ## What's only tested
 - **That the mine does settle, and in time.** This is tried under random link changes on up to 16
   sites, on every change between two link maps of four sites, on long chains of up to 61 sites with
@@ -130,6 +144,9 @@ It's proved that no summary is printed without that check, and that in a mine th
   sites, for a leader that has long been settled and for one that has only just begun.
 - That a tally or the traveling log causes no election or stall at other times (12), and that a
   tally isn't answered without a leader and a majority after it's asked.
+- **That a site on standby wins no election that a ready site could,** if the links and the standbys
+  stay as they are while it runs. This is tried on up to seven sites.
+- That under a settled leader, `standby` and `ready` change nothing that happens, nor when (13, 14).
 - That a site hands the election the adverts that it has lately heard, and sends what its neighbors
   lack.
 - The network's delays and cuts, the reading of plans, and the report: which events, stalls and
