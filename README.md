@@ -94,16 +94,20 @@ The numbers are the rules in NOTES.md.
   asked (8).
 - **Of its own site's loads, it counts just those entered before it** (9).
 - **A site answers only its own tallies,** once at most and in the order asked (11).
-- **No rival disturbs a working leader** (3). Take a leader and a majority that follows it and has
-  promised its ballot, once they have heard that of each other and no newer beacon says otherwise.
-  The leader stays in office and in its round, and keeps those votes, unless one of them goes silent
-  to it, or it to one of them. So no tally or traveling log disturbs it either (part of 12), and nor
-  does `standby` or `ready` (part of 14).
+- **Nothing disturbs a leader that stays in touch with the same majority of voters:** no rival,
+  tally or traveling log, and neither `standby` nor `ready` (part of 3, 12 and 14). It stays in
+  office and in its round, and keeps those votes, until it or one of them stops hearing the other.
+  This holds once each voter has promised its ballot, the leader has heard each follow it, and each
+  has heard it in office, with no newer beacon on its way that says otherwise.
 - **A site stays on standby, or ready, until that's changed at the site itself.**
+
+A leader that comes to need a different voter isn't covered, even if the report calls it working.
+It can stall or step down, and a `standby` or `ready` can be the reason (see REVIEWS.md).
 
 For each of a site's decisions in the election, given what it has heard lately (src/election.stet):
 
-- It takes office only on a majority of nominations, and keeps it exactly while a majority backs it.
+- It takes office only on a majority of nominations, and keeps it exactly while a majority
+  nominates or follows it.
 - It follows only a site that it hears in office, and stays with that site while it does.
 - If it hears nobody else in office, a majority of nominations does put a ready site in office.
 - On standby, it never takes office while it hears a ready site say that it can reach a majority.
@@ -146,8 +150,9 @@ None of those makes an exception for a site on standby (part of 13).
   tally isn't answered without a leader and a majority after it's asked.
 - **That a site on standby wins no election that a ready site could,** if the links and the standbys
   stay as they are while it runs. This is tried on up to seven sites.
-- That under a settled leader, `standby` and `ready` change nothing that happens, nor when (13, 14).
+- That under a settled leader, `standby` and `ready` change nothing that happens, nor when, as long
+  as the links stay as they are (13, 14).
 - That a site hands the election the adverts that it has lately heard, and sends what its neighbors
   lack.
-- The network's delays and cuts, the reading of plans, and the report: which events, stalls and
-  answers it prints, in what order, that its counts leave tallies out, and its words.
+- The network's delays and cuts, the reading and playing of plans, and the report: which events,
+  stalls and answers it prints, in what order, that its counts leave tallies out, and its words.
