@@ -440,3 +440,77 @@ test "the help gives standby and ready" with scenarios {
     expect help.contains("`standby SITE`") and help.contains("`ready SITE`")
   })
 }
+
+// Only pit ever has links to a majority, but yard and port each hear one in turns.
+fn swapping_links(end: Int) -> Text {
+  var input = "sites pit yard port dam camp mill\n0 standby pit\n0 load pit train 1\n"
+  for tick in 0..end by 4 {
+    others = if tick % 8 == 0 { "yard-camp port-mill" } else { "yard-mill port-camp" }
+    input.add("{tick} only pit-yard pit-port pit-dam {others}\n")
+  }
+
+  input
+}
+
+test "a site on standby doesn't wait without end for ready sites whose links flicker"
+    with scenarios {
+  with_tool(() => {
+    stdout = """
+      leader: none since tick 200, no site can reach a majority
+      committed: 1 load (known at pit 1, yard 1, port 1, dam 1, camp 1, mill 1)
+
+      """
+
+    expect run_command("--summary", input: swapping_links(200) + "200 only")
+      == CommandResult { stdout }
+
+    output = run_command("", input: swapping_links(3000)).stdout
+    led = output.lines().first_where(line => line.contains("pit leads")) else panic("it never led")
+    expect led.words().first()?.to_int() is some(tick) and tick <= 100
+  })
+}
+
+test "a ready site still wins after a long time under a leader that the one on standby can't hear"
+    with scenarios {
+  with_tool(() => {
+    input = """
+      sites pit crusher yard port dam
+      0 standby pit
+      0 only port-crusher port-yard port-dam
+      30 heal
+      30 cut pit-port
+      400 cut port-crusher port-yard port-dam
+      450 load pit train 1
+      """
+
+    stdout = """
+      leader: crusher
+      committed: 1 load (known at pit 1, crusher 1, yard 1, port 0, dam 1)
+
+      """
+
+    expect run_command("--summary", input: input) == CommandResult { stdout }
+  })
+}
+
+test "a ready site still wins after a long blackout" with scenarios {
+  with_tool(() => {
+    input = """
+      sites pit yard port
+      0 only
+      0 standby pit
+      10 load pit train 1
+      10 load port train 2, 8050 t
+      500 join pit-yard
+      """
+
+    stdout = """
+      leader: yard
+      committed: 1 load (known at pit 1, yard 1, port 0)
+      waiting at port: train 2, 8050 t
+
+      """
+
+    expect run_command("--summary", input: input) == CommandResult { stdout }
+  })
+}
