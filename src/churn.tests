@@ -374,6 +374,74 @@ test "a site on standby wins no election that a ready site could, however the pa
   _ = trial.settle()
 }
 
+// A link map, and how many ticks it lasts.
+data Spell { links: List<Link>, ticks: Int }
+
+// Some link maps to go round and round, each too short for a site to miss the neighbors of the
+// last. Site 0 has the same bare majority in all of them.
+fn draw_rhythm(site_count: Size, edit rng: Rng) -> List<Spell> {
+  List.filled_by(rng.between(2, 4), _ => {
+    links = all_pairs(site_count).filter(((a, b)) => {
+      if b == 0 { a <= site_count / 2 } else { rng.below(5) == 0 }
+    })
+
+    Spell { links, ticks: rng.between(2, 5) }
+  })
+}
+
+fn Trial.elects_within(edit self, ticks: Int, rhythm: [Spell]) -> Bool {
+  end = @mine.now + ticks
+  while @mine.now < end {
+    for spell in rhythm {
+      @set_links(spell.links)
+      events = @run(min(spell.ticks, end - @mine.now))
+      if events.any(event => event is :elected(_, _)) { return true }
+    }
+  }
+
+  false
+}
+
+// Rule 15. If it were ready, site 0 would be elected in the first 15 ticks.
+test "standby delays an election only for a limited time, however the links flicker" (seed: Int) {
+  set_time_limit(120s)
+  var rng = random.stream(seed, 1)
+  for _ in 0..30 {
+    var trial = Trial(rng.between(3, 7), seed)
+    for site in 0..trial.site_count {
+      if site == 0 or rng.below(4) == 0 { trial.switch_standby(site) }
+    }
+
+    rhythm = draw_rhythm(trial.site_count, edit rng)
+    var unbroken = copy trial
+    expect unbroken.elects_within(45, rhythm)
+
+    var with_blackouts = List<Spell>()
+    while with_blackouts.sum(spell => spell.ticks) < 15 { with_blackouts.extend(rhythm) }
+    with_blackouts.push(Spell { links: [], ticks: rng.between(1, 15) })
+    expect trial.elects_within(120, with_blackouts)
+  }
+}
+
+test "after a long blackout a ready site wins, however long one on standby gave way before it" (
+  seed: Int,
+) {
+  set_time_limit(120s)
+  var trial = Trial(3, seed), rng = random.stream(seed, 1)
+  trial.switch_standby(0)
+  for _ in 0..each(0..8) {
+    trial.set_links(all_pairs(3))
+    _ = trial.run(rng.between(1, 3))
+    trial.set_links([])
+    _ = trial.run(rng.between(5, 10))
+  }
+
+  trial.set_links([])
+  _ = trial.run(15)
+  trial.set_links(all_pairs(3))
+  expect trial.settle() is some(1 | 2)
+}
+
 // Rules 13 and 14. The hub needs every vote, and each site in the chain has to pass things on.
 test "under a working leader, standby changes nothing that happens, nor when" (
   site_count: SiteCount,
