@@ -1,10 +1,7 @@
 # Notes
 
 ## Open questions
-- **What if only sites on standby can reach a majority?** The standby ticket says that such a site
-  is passed over, and gives no exception. But rule 1 says that leadership settles on some site that
-  can reach a majority. Rule 1 is kept: a site on standby comes last in the order, and is elected
-  if no ready site can be. It then carries on like any leader, even once a ready site could lead.
+None.
 
 ## Settled questions
 SPEC.md is a short brief. The owner has confirmed each of these readings.
@@ -30,6 +27,8 @@ SPEC.md is a short brief. The owner has confirmed each of these readings.
 - **Must long quiet spells, or large mines, be quick?** Not here. Every tick and packet is
   simulated, so a tick such as a Unix time is accepted, and takes half an hour or more to reach.
   Skipping quiet ticks would change what each seed prints. README.md gives the costs.
+- **What if only sites on standby can reach a majority?** One of them is elected after its wait. It
+  then carries on like any leader, even once a ready site could lead.
 
 ## Rules that must always hold
 1. When the links settle and some site can reach a majority, leadership settles on such a site,
@@ -52,6 +51,8 @@ SPEC.md is a short brief. The owner has confirmed each of these readings.
 13. A site on standby still counts toward a majority, votes, and passes on loads and the log. Its
     own loads are committed and its tallies answered, like anyone's.
 14. Neither `standby` nor `ready` ever unseats or stalls a working leader.
+15. Standby delays an election only for a limited time, however links flicker. README.md gives the
+    limit.
 
 ## Other rules
 - A site counts a neighbor as gone after more than 5 ticks without a new beacon. So a short outage
@@ -65,7 +66,7 @@ SPEC.md is a short brief. The owner has confirmed each of these readings.
 - A site on standby takes office only after a majority has gone on nominating it for 9 more ticks,
   in which it has heard of no ready site with a majority. That's long enough for one to be heard, so
   it can't win just by being quicker. A stall that it ends is that much longer. The only site of a
-  mine doesn't wait.
+  mine doesn't wait, and nor does one that has given way for as long as it may.
 - Loads from one site are committed in the order they were entered. Two loads with the same label
   are two loads.
 - A site that follows a leader gets the log from that leader. Any other gets it from its neighbors,

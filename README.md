@@ -54,6 +54,11 @@ Neither `standby` nor `ready` calls an election, so a leader carries on. A site 
 like any other, apart from coming last in elections. If only such sites can reach a majority, one of
 them is elected, after 9 more ticks of waiting for a ready one.
 
+**A site on standby gives way for at most 30 ticks while nobody is elected, and then stands as if it
+were ready.** It counts the ticks in which it hears a majority, and no site that holds office or
+follows a leader. The count starts over after 15 ticks in a row that don't count. So over steady links
+a ready site still wins, even after a long blackout, or a long time under a distant leader.
+
 Every tick is simulated: four sites run up to a million ticks a second, and 100 sites 100 to 400.
 With 200 sites, even an empty plan can take a minute. A backlog of loads is sent whole, each tick,
 to each neighbor that lacks it. So 5,000 waiting loads on 40 sites need 850 MB, and 80,000 that are

@@ -416,9 +416,10 @@ test "standby delays an election only for a limited time, however the links flic
     var unbroken = copy trial
     expect unbroken.elects_within(45, rhythm)
 
+    // A longer blackout may count as a long one, after which a ready site has to win again.
     var with_blackouts = List<Spell>()
     while with_blackouts.sum(spell => spell.ticks) < 15 { with_blackouts.extend(rhythm) }
-    with_blackouts.push(Spell { links: [], ticks: rng.between(1, 15) })
+    with_blackouts.push(Spell { links: [], ticks: rng.between(1, 12) })
     expect trial.elects_within(120, with_blackouts)
   }
 }

@@ -9,6 +9,14 @@ import ./quorum { SiteId, is_majority }
 // heard before a ready site is.
 pub const standby_wait = 9
 
+// It gives way for at most this many ticks while nobody is elected, and then stands as if it were
+// ready. An election over steady links is over well before that.
+pub const standby_limit = 30
+
+// That count pauses while the site hears of a leader, or hears no majority, and starts over after a
+// pause this long. So neither a short outage nor a winner that falls at once sets it back.
+pub const standby_reset = 15
+
 // Only nominations elect a site. If following counted too, a site that had just left office could
 // be put back by the late echo of its old followers, and two sites could do that in turn forever.
 pub type Stance =
@@ -16,13 +24,19 @@ pub type Stance =
   | nominates(SiteId)
   | follows(SiteId)  // A site that follows itself holds office.
 
+// How long a site on standby has given way with nobody elected.
+pub data Deferral { ticks: u8 = 0, ticks_paused: u8 = 0 }
+
 // What a site tells its neighbors about the election.
 pub data Advert {
   reaches_majority: Bool = false,
   is_on_standby: Bool = false,
   ticks_waited: u8 = 0,  // How long it has been holding back from an office that it could take.
+  deferral: Deferral = Deferral {},
   stance: Stance = :undecided,
 }
+
+pub fn Advert.gives_way(self) -> Bool { @is_on_standby and @deferral.ticks < standby_limit }
 
 pub fn Advert.follows(self, site: Int) -> Bool { @stance is :follows(leader) and leader == site }
 
@@ -30,9 +44,9 @@ pub fn Advert.nominates(self, site: Int) -> Bool { @stance is :nominates(pick) a
 
 pub fn Advert.backs(self, site: Int) -> Bool { @follows(site) or @nominates(site) }
 
-// Where the site with this advert comes in an election. Those on standby follow all the ready ones.
+// Where the site with this advert comes in an election. Those that give way follow all the others.
 pub spec fn Advert.place(self, site: Int, site_count: Int) -> Int {
-  if @is_on_standby { site_count + site } else { site }
+  if @gives_way() { site_count + site } else { site }
 }
 
 pub spec fn is_heard_in_office(site: Int, heard: [Advert?]) -> Bool {
@@ -60,10 +74,11 @@ pub fn next_advert(me: SiteId, heard: [Advert?]) -> Advert {
   spec hears_leader = any site in 0..heard.size { site != me and is_heard_in_office(site, heard) }
   claim if hears_leader { result.stance is :follows(_) }
 
-  // If it hears none, a majority of nominations wins a ready site office. One on standby may choose
-  // another site, or else it counts off a tick of its wait.
+  // If it hears none, a majority of nominations wins it office, unless it gives way. It may then
+  // choose another site, or else it counts off a tick of its wait.
+  spec gives_way = heard[me] is some(own) and own.gives_way()
   claim if not hears_leader and 2 * nominations > heard.size and not result.follows(me) {
-    result.is_on_standby
+    gives_way
       and if result.nominates(me) {
         heard[me] is some(own) and own.ticks_waited < result.ticks_waited <= standby_wait
       }
@@ -72,11 +87,26 @@ pub fn next_advert(me: SiteId, heard: [Advert?]) -> Advert {
   // No election puts a site on standby, or takes it off.
   claim heard[me] is some(own) and result.is_on_standby == own.is_on_standby
 
-  // A site on standby doesn't take office while it hears a ready site that could, or before it has
-  // waited for one.
-  claim if result.is_on_standby and result.follows(me) and not was_in_office {
+  // Rule 15. Each tick in which a site on standby hears a majority, and of no leader, takes it one
+  // nearer its limit. No other tick does, and only a long run of them sets it back.
+  spec hears_of_leader = any slot in heard { slot is some(advert) and advert.stance is :follows(_) }
+  claim if heard[me] is some(own) and own.is_on_standby {
+    if result.reaches_majority and not hears_of_leader {
+      result.deferral.ticks == min(own.deferral.ticks + 1, standby_limit)
+        and result.deferral.ticks_paused == 0
+    } else if own.deferral.ticks > 0 and own.deferral.ticks_paused + 1 < standby_reset {
+      result.deferral.ticks == own.deferral.ticks
+        and result.deferral.ticks_paused == own.deferral.ticks_paused + 1
+    } else {
+      result.deferral == Deferral {}
+    }
+  }
+
+  // A site that gives way doesn't take office while it hears one that could and doesn't give way,
+  // or before it has waited for one.
+  claim if gives_way and result.follows(me) and not was_in_office {
     (every slot in heard {
-      if slot is some(advert) and advert.reaches_majority { advert.is_on_standby }
+      if slot is some(advert) and advert.reaches_majority { advert.gives_way() }
     }) and (heard.size == 1 or (heard[me] is some(own) and own.ticks_waited >= standby_wait))
   }
 
@@ -121,8 +151,23 @@ pub fn next_advert(me: SiteId, heard: [Advert?]) -> Advert {
     reaches_majority: hears_majority(heard),
     is_on_standby: last.is_on_standby,
     ticks_waited: if is_waiting { last.ticks_waited + 1 } else { 0 },
+    deferral: next_deferral(last, heard),
     stance,
   }
+}
+
+fn next_deferral(own: Advert, heard: [Advert?]) -> Deferral {
+  if not own.is_on_standby { return Deferral {} }
+
+  Deferral { ticks, ticks_paused } = own.deferral
+  if hears_vacancy(heard) { return Deferral { ticks: min(ticks + 1, standby_limit) } }
+  if ticks == 0 or ticks_paused + 1 >= standby_reset { return Deferral {} }
+  Deferral { ticks, ticks_paused: ticks_paused + 1 }
+}
+
+// A leader may be out of this site's reach, but then any majority has one of its followers.
+fn hears_vacancy(heard: [Advert?]) -> Bool {
+  hears_majority(heard) and not heard.any(slot => slot?.stance is some(:follows(_)))
 }
 
 fn next_stance(me: SiteId, own: Advert, heard: [Advert?]) -> Stance {
@@ -142,11 +187,11 @@ fn next_stance(me: SiteId, own: Advert, heard: [Advert?]) -> Stance {
 
   pick = nominee(me, heard) else return :undecided
   has_waited = own.ticks_waited >= standby_wait or heard.size == 1  // A lone site has no rival.
-  may_win = not own.is_on_standby or (pick == me and has_waited)
+  may_win = not own.gives_way() or (pick == me and has_waited)
   if may_win and is_nominated(me, heard) { :follows(me) } else { :nominates(pick) }
 }
 
-// The first-listed ready site with a majority, or else the first such site on standby, since
+// The first-listed site with a majority that doesn't give way, or else the first that does, since
 // somebody has to lead (rule 1). Every majority includes a site that hears the mine's best choice.
 // So once the links settle, that's the only one that can collect enough nominations.
 fn nominee(me: SiteId, heard: [Advert?]) -> SiteId? {
@@ -159,13 +204,12 @@ fn nominee(me: SiteId, heard: [Advert?]) -> SiteId? {
     }
   }
 
-  first_eligible(me, heard, is_on_standby: false)
-    else first_eligible(me, heard, is_on_standby: true)
+  first_eligible(me, heard, gives_way: false) else first_eligible(me, heard, gives_way: true)
 }
 
-fn first_eligible(me: SiteId, heard: [Advert?], is_on_standby: Bool) -> SiteId? {
+fn first_eligible(me: SiteId, heard: [Advert?], gives_way: Bool) -> SiteId? {
   for site, slot in heard {
-    if slot?.is_on_standby == is_on_standby and is_eligible(site, me, heard) { return site }
+    if slot?.gives_way() == gives_way and is_eligible(site, me, heard) { return site }
   }
 
   none

@@ -72,12 +72,28 @@ test "a site on standby waits before it takes office, and starts over if it lose
   expect waiting.nominates(0) and after_hearing(1, waiting, voters).follows(0)
 
   dropped = after_hearing(1, waiting, [weak(:nominates(2)), none])
-  expect after_hearing(standby_wait, dropped, voters) == waiting
+  expect after_hearing(standby_wait, dropped, voters)
+    == Advert { ..waiting, deferral: Deferral { ticks: 2 * standby_wait + 1 } }
 }
 
 test "a site on standby gives way to a ready one, even at the end of its wait" {
   waiting = after_hearing(standby_wait, on_standby(:nominates(0)), [weak(:nominates(0)), none])
   expect after_hearing(1, waiting, [weak(:nominates(0)), strong(:undecided)]).nominates(2)
+}
+
+test "a site on standby gives way for 30 ticks, and then has a ready site's place" {
+  others = [weak(:nominates(0)), strong(:undecided)]
+  overdue = after_hearing(30, on_standby(:undecided), others)
+  expect overdue.nominates(2) and after_hearing(2, overdue, others).follows(0)
+  expect next_advert(2, [overdue, weak(:undecided), strong(:undecided)]).nominates(0)
+}
+
+test "it gives way again after 15 ticks in a row under a leader, or without a majority" {
+  vacant = [none, strong(:undecided)]
+  pause = [each(weak(:follows(2)), none), none]
+  paused = after_hearing(14, after_hearing(30, on_standby(:undecided), vacant), pause)
+  expect not paused.gives_way() and after_hearing(1, paused, pause).gives_way()
+  expect not after_hearing(14, after_hearing(1, paused, vacant), pause).gives_way()
 }
 
 expect next_advert(0, [on_standby(:nominates(0))]).follows(0)

@@ -274,6 +274,20 @@ test "a site on standby leads if no other can, and carries on once another could
   expect mine.settle().is_empty()
 }
 
+// With some seeds, such as 5, site 0 wins on nominations that have already been taken back.
+test "a win that lasts only a tick doesn't make a site on standby give way all over again" {
+  for seed in 0..300 {
+    var mine = Mine(6, seed)
+    mine.set_standby(0, true)
+    for turn in 0..15 {
+      mine.change_links(:only([(0, 1), (0, 2), (0, 3), (1, 4 + turn % 2), (2, 5 - turn % 2)]))
+      _ = mine.run(4)
+    }
+
+    expect mine.working_leader() == 0
+  }
+}
+
 test "a site on standby doesn't win by being heard before a ready one" {
   for seed in 0..500 {
     var mine = Mine(5, seed)

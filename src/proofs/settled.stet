@@ -76,7 +76,7 @@ proof fn someone_holds_office(adverts: [Advert], network: Network) {
   }
 
   spec first_ready =
-    adverts.find_where(advert => advert.reaches_majority and not advert.is_on_standby)
+    adverts.find_where(advert => advert.reaches_majority and not advert.gives_way())
   if (first_ready else adverts.find_where(advert => advert.reaches_majority)) is some(first) {
     if every site in 0..adverts.size { not is_in_office(adverts, site) } {
       prove every site in 0..adverts.size {
