@@ -514,3 +514,82 @@ test "a ready site still wins after a long blackout" with scenarios {
     expect run_command("--summary", input: input) == CommandResult { stdout }
   })
 }
+
+test "a harmless cut doesn't stall the mine, long after a failed election" with scenarios {
+  with_tool(() => {
+    with_standby = """
+      sites pit yard port
+      20 standby yard
+      30 cut pit-yard
+      50 join pit-yard
+      51 cut pit-port
+      53 cut yard-port
+      100 heal
+      150 cut pit-yard
+      """
+
+    for ran in [
+      run_command("", input: with_standby),
+      run_command("--seed 66", input: "sites pit yard port\n50 cut pit-port"),
+    ] {
+      expect ran.stdout.count("is elected") == 2
+      expect ran.stdout.lines().filter(line => line.contains("stall") or line.contains("leads"))
+        == [
+          "    0  stall: no working leader yet",
+          "    8  pit leads, in round 1",
+          "    8  stall ends after 8 ticks",
+        ]
+    }
+  })
+}
+
+test "a leader commits at once with the vote of a rival that failed" with scenarios {
+  with_tool(() => {
+    input = """
+      sites pit yard port
+      0 cut yard-port
+      15 heal
+      20 standby yard
+      30 cut pit-yard
+      50 join pit-yard
+      51 cut pit-port
+      53 cut yard-port
+      100 heal
+      150 only pit-port
+      150 load pit train 1
+      160 only
+      """
+
+    stdout = """
+      leader: none since tick 160, no site can reach a majority
+      committed: 1 load (known at pit 1, yard 0, port 1)
+
+      """
+
+    expect run_command("--summary --seed 5", input: input) == CommandResult { stdout }
+  })
+}
+
+test "a leader commits at once with the vote of a candidate that failed before it was elected"
+    with scenarios {
+  with_tool(() => {
+    input = """
+      sites pit crusher yard port dam
+      0 only dam-port dam-yard
+      7 cut dam-yard
+      20 only pit-crusher pit-yard
+      60 heal
+      120 only pit-port pit-dam
+      120 load pit train 1
+      130 only
+      """
+
+    stdout = """
+      leader: none since tick 130, no site can reach a majority
+      committed: 1 load (known at pit 1, crusher 0, yard 0, port 1, dam 1)
+
+      """
+
+    expect run_command("--summary --seed 2", input: input) == CommandResult { stdout }
+  })
+}
