@@ -280,6 +280,75 @@ test "while a leader keeps a bare majority, nothing that the other links do dist
   expect trial.settle() == leader
 }
 
+// Runs until one leader has worked for 40 ticks. Any stall has to come from the links' last change,
+// and so in the first `grace` ticks.
+fn Trial.await_steady_leader(edit self, grace: Int) -> Size {
+  var worked = 0
+  for tick in 0..100 {
+    before = @mine.working_leader()
+    events = @run(1)
+    expect tick < grace or not events.any(event => event is :stalled(_))
+    worked = if before is not none and @mine.working_leader() == before { worked + 1 } else { 1 }
+    if worked == 40 and before is some(leader) { return leader }
+  }
+
+  panic("no leader lasted")
+}
+
+// Leaves the leader a bare majority of its neighbors. It has to commit a load in one round trip.
+fn Trial.check_harmless_cut(edit self, leader: Size, edit rng: Rng) {
+  spokes = @links.filter(((a, b)) => a == leader or b == leader)
+  kept = rng.sample(spokes, @site_count / 2)
+  @set_links(@links.filter(link => kept.has(link) or (not spokes.has(link) and rng.below(2) == 0)))
+  @enter(leader)
+  var events = @run(2 * network.max_delay + 1)
+  expect @committed.last() == @entered.last()?.label
+  events.append(@run(15))
+  expect events.all(event => event is :committed(_, _, _))
+}
+
+// Cuts the links just after anyone is elected, so that most candidates fail.
+fn Trial.spoil_elections(edit self, edit rng: Rng) {
+  for _ in 0..rng.between(1, 8) {
+    @shuffle_links(edit rng, [])
+    @enter(rng.below(@site_count))
+    for _ in 0..25 {
+      if @run(1).any(event => event is :elected(_, _)) { break }
+    }
+
+    _ = @run(rng.below(3))
+    @set_links([])
+    _ = @run(rng.below(12))
+  }
+}
+
+// Rule 16. It's also tried with one site absent, which may be the failed candidate.
+test "after 40 steady ticks, no cut that leaves the leader a majority is felt, whatever came before" (
+  seed: Int,
+) {
+  set_time_limit(120s)
+  var rng = random.stream(seed, 1)
+  for _ in 0..10 {
+    var trial = Trial(rng.between(3, 7), seed, uses_standby: rng.below(2) == 0)
+    trial.spoil_elections(edit rng)
+
+    // The sites that know least of those elections hold the next one.
+    var order = List.filled_by(trial.site_count, site => Size(site))
+    rng.shuffle(edit order)
+    order.sort_by(site => trial.mine.sites()[site].replica.promised)
+    trial.set_links(order[1..=order.size / 2].map(site => link_between(site, order[0])))
+    _ = trial.await_steady_leader(grace: 20)
+
+    all_links = all_pairs(order.size)
+    absent = order[order.size - 1]
+    for links in [all_links.filter(((a, b)) => a != absent and b != absent), all_links] {
+      var fork = copy trial
+      fork.set_links(links)
+      fork.check_harmless_cut(fork.await_steady_leader(grace: 0), edit rng)
+    }
+  }
+}
+
 // A leader, its ballot, and a bare majority of the sites that vote for it.
 data Team { leader: Size, ballot: Ballot, voters: List<Size> }
 
