@@ -53,6 +53,8 @@ SPEC.md is a short brief. The owner has confirmed each of these readings.
 14. Neither `standby` nor `ready` ever unseats or stalls a working leader.
 15. Standby delays an election only for a limited time, however links flicker. README.md gives the
     limit.
+16. Once every link has worked for 40 ticks under one working leader, no cut that leaves it a
+    majority causes a stall, whatever elections came before.
 
 ## Other rules
 - A site counts a neighbor as gone after more than 5 ticks without a new beacon. So a short outage
@@ -79,9 +81,9 @@ SPEC.md is a short brief. The owner has confirmed each of these readings.
 - A tally isn't a load. It has no `#` number and no `commits` or `waiting` line, and is in no count
   of loads.
 - A tick's answers come after all its `commits` lines, in the order that the sites are listed.
-- A site that's left with a promise to a failed candidate gets the log, but can't vote. If the
-  leader comes to need that vote, it stays in office and leads again in a new round, after a short
-  stall.
+- A site that's left with a promise to a failed candidate gets its vote back from the working leader
+  that it follows, with no stall and no new round, even if the candidate is never heard again. It
+  then counts as promised to that leader's ballot.
 - A run starts in a stall, since nobody has been elected yet.
 - A plan's actions take effect before the rest of their tick, in the order they're written.
 - A run lasts 60 ticks, plus 3 for each site, after the plan's last line, and then until the mine

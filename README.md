@@ -73,7 +73,9 @@ Each tick, every site sends its neighbors a beacon.
   wins. Followers stay with the winner for as long as they hear it in office, and it stays for as
   long as a majority backs it.
 - **Catching up** (src/replica.stet). As in Paxos, the winner takes a new ballot, collects promises
-  from a majority and fetches the best of their logs. Only then does it add loads.
+  from a majority and fetches the best of their logs. Only then does it add loads. If a follower
+  has promised a failed candidate, the leader has a majority refuse that candidate's round for good.
+  The promise is then void, and the follower votes again.
 - **Loads** (src/entries.stet) pass from neighbor to neighbor until they find the leader.
   Once they're committed, the log comes back the same way, even in a stall.
 - **Tallies** (src/tallies.stet) travel and are committed just as loads are, but take no number.

@@ -74,7 +74,9 @@ fn Trial.has_majority(self, site: Size) -> Bool {
 
 fn Trial.votes_in(self, site: Size, leader: Size, ballot: Ballot) -> Bool {
   voter = @mine.sites()[site]
-  @is_linked(site, leader) and voter.advert.follows(leader) and voter.replica.promised == ballot
+  promised = voter.replica.promised
+  is_void = promised > ballot and promised.round <= @mine.sites()[leader].replica.void_round
+  @is_linked(site, leader) and voter.advert.follows(leader) and (promised == ballot or is_void)
 }
 
 fn Trial.sites_with_path_to(self, target: Size) -> Set<Size> {
@@ -269,11 +271,7 @@ test "while a leader keeps a bare majority, nothing that the other links do dist
   trial.set_links(all_pairs(site_count).filter(((a, b)) => a == hub or b == hub))
   leader = trial.settle() else panic("the hub has a majority")
 
-  ballot = trial.mine.sites()[leader].replica.promised
-  voters = trial.mine.sites().filter(site => {
-    trial.is_linked(site.me, leader) and site.replica.promised == ballot
-  })
-
+  voters = trial.mine.sites().filter(site => trial.is_linked(site.me, leader))
   kept = rng.sample(voters, site_count / 2).map(site => link_between(site.me, leader))
 
   expect trial.churn(edit rng, kept).all(event => event is :committed(_, _, _) | :answered(_))

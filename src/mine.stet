@@ -245,7 +245,8 @@ fn Mine.count_supporters(self, leader: Site) -> Int {
 fn Mine.supports(self, voter: Site, leader: Site) -> Bool {
   @network.reaches(voter.me, leader.me)
     and voter.advert.follows(leader.me)
-    and voter.replica.promised == leader.replica.promised
+    and voter.replica.promised >= leader.replica.promised
+    and leader.replica.leaves_free(voter.replica.promised)
 }
 
 fn Mine.deliver(edit self, take packet: Packet, edit events: List<Event>) {

@@ -128,7 +128,9 @@ fn Mine.strand_promise(edit self) {
   expect @sites()[2].replica.promised.round == 7
 }
 
-test "a site that returns with a higher promise causes no stall until it's needed" (seed: Int) {
+test "a site that returns with a higher promise causes no stall, even once it's needed" (
+  seed: Int,
+) {
   var mine = Mine(3, seed)
   mine.change_links(:only([(0, 1)]))
   _ = mine.settle()
@@ -138,7 +140,16 @@ test "a site that returns with a higher promise causes no stall until it's neede
   expect mine.settle().is_empty()
 
   mine.change_links(:cut([(0, 1)]))
-  expect mine.settle() is [:stalled(:electing), :leads(0, 8), :resumed(_)]
+  mine.enter_load(0, "a")
+  expect mine.settle() is [:committed(0, 0, _)]
+}
+
+test "a leader that needs such a site as soon as it returns has to take a new round" (seed: Int) {
+  var mine = led_by_first(3, [1], seed)
+  mine.strand_promise()
+  mine.change_links(:only([(0, 2)]))
+  events = mine.settle()
+  expect events.first() == :stalled(:electing) and events.has(:leads(0, 8))
 }
 
 test "a mine hasn't settled while it has a majority but no working leader" (seed: Int) {

@@ -7,6 +7,10 @@
 // Holding a log isn't voting for it. A site takes any newer log, but votes only if it has promised
 // no higher ballot. So a site that's left with a promise to a failed candidate still keeps up with
 // the leader, and has no need to force an election.
+//
+// The leader wins that vote back without a new ballot. It has its voters *close* the round of the
+// failed one, so that they'll never promise it. Once a majority has, nobody can ever lead under it.
+// A promise to it is then *void*, and doesn't stand in the way of a vote.
 import ./entries { Entry }
 import ./quorum { SiteId, is_majority }
 
@@ -21,7 +25,7 @@ pub data Version { ballot: Ballot, size: Size }
 Version is Ordered
 
 // What a site tells others about its replica. This serves as both its promise and its vote.
-pub data Status { promised: Ballot, version: Version, committed: Size }
+pub data Status { promised: Ballot, closed_round: Size, version: Version, committed: Size }
 
 // The end of a log, from position `start` on.
 pub data Piece { ballot: Ballot, start: Size, entries: List<Entry>, committed: Size }
@@ -30,12 +34,16 @@ pub data Piece { ballot: Ballot, start: Size, entries: List<Entry>, committed: S
 pub type Replica {
   pub readonly me: SiteId,
   pub readonly promised: Ballot = Ballot {},
+  // It makes no new promise in this round or an earlier one.
+  pub readonly closed_round: Size = 0,
+  // Every ballot above its log's is void, up to the end of this round.
+  pub readonly void_round: Size = 0,
   pub readonly log_ballot: Ballot = Ballot {},
   pub readonly log: List<Entry> = [],
   // How many of the log's first entries are known to be committed.
   pub readonly committed: Size = 0,
 }
-  claim @committed <= @log.size and @log_ballot <= @promised
+  claim @committed <= @log.size and @log_ballot <= @promised and @void_round <= @closed_round
 
   // A site never takes back an entry that it knows to be committed.
   claim every method {
@@ -47,7 +55,12 @@ pub fn Replica.new(me: SiteId) -> Replica { Replica { me } }
 pub fn Replica.version(self) -> Version { Version { ballot: @log_ballot, size: @log.size } }
 
 pub fn Replica.status(self) -> Status {
-  Status { promised: @promised, version: @version(), committed: @committed }
+  Status {
+    promised: @promised,
+    closed_round: @closed_round,
+    version: @version(),
+    committed: @committed,
+  }
 }
 
 pub fn Replica.committed_entries(self) -> [Entry] { @log[..@committed] }
@@ -60,18 +73,37 @@ pub fn Replica.is_leading(self) -> Bool { @has_own_ballot() and @log_ballot == @
 
 // Promises not to vote under any lower ballot.
 pub fn Replica.promise(edit self, ballot: Ballot) {
-  if ballot > @promised { @promised = ballot }
+  if @status().would_promise(ballot) { @promised = ballot }
 }
+
+fn Status.would_promise(self, ballot: Ballot) -> Bool {
+  ballot > @promised and ballot.round > @closed_round
+}
+
+pub fn Replica.close(edit self, round: Size) { @closed_round = max(@closed_round, round) }
 
 // Becomes a candidate, under a ballot that's higher than any that it knows of. Here and below,
 // `reports` has a slot for each site, including this one, with a status that the site has sent.
 pub fn Replica.stand(edit self, reports: [Status?]) {
-  var round = @promised.round
+  var round = @status().last_round()
   for report in reports {
-    if report is some(status) { round = max(round, status.promised.round) }
+    if report is some(status) { round = max(round, status.last_round()) }
   }
 
   @promise(Ballot { round: round + 1, site: @me })
+}
+
+fn Status.last_round(self) -> Size { max(@promised.round, @closed_round) }
+
+// Whether a site with this promise may still vote under this one's ballot.
+pub fn Replica.leaves_free(self, promised: Ballot) -> Bool {
+  promised <= @promised or promised.round <= @void_round
+}
+
+// A candidate needs a promise first. A leader's log brings one with it, even in a closed round.
+pub fn Replica.may_get_vote(self, voter: Status) -> Bool {
+  if @is_leading() { return @leaves_free(voter.promised) }
+  voter.promised == @promised or voter.would_promise(@promised)
 }
 
 // The site that a candidate has to fetch from: the one with the best log among those that have
@@ -108,26 +140,39 @@ pub fn Replica.append(edit self, take entry: Entry) {
   @log.push(entry)
 }
 
+// Voids the rounds that this leader has closed, once a majority that's free to vote has closed them
+// too. Any rival in those rounds would need a promise from one of that majority.
+pub fn Replica.count_closers(edit self, reports: [Status?]) {
+  require @is_leading()
+
+  closers = reports.count(report => @is_closer(report))
+  if is_majority(closers, reports.size) { @void_round = @closed_round }
+}
+
+pub fn Replica.is_closer(self, report: Status?) -> Bool {
+  report is some(status) and @leaves_free(status.promised) and status.closed_round >= @closed_round
+}
+
 // Commits each entry that a majority has voted for.
 pub fn Replica.count_votes(edit self, reports: [Status?]) {
   claim @committed == @log.size
-    or 2 * reports.count(report => votes_for(report, @log_ballot, @committed)) <= reports.size
+    or 2 * reports.count(report => @is_vote(report, @committed)) <= reports.size
   claim identical(self, Replica { ..old self, committed: @committed })
   claim every at in old @committed..@committed {
-    2 * reports.count(report => votes_for(report, @log_ballot, at)) > reports.size
+    2 * reports.count(report => @is_vote(report, at)) > reports.size
   }
 
   while @committed < @log.size {
-    votes = reports.count(report => votes_for(report, @log_ballot, @committed))
+    votes = reports.count(report => @is_vote(report, @committed))
     if not is_majority(votes, reports.size) { return }
     @committed += 1
   }
 }
 
-pub fn votes_for(report: Status?, ballot: Ballot, position: Int) -> Bool {
+pub fn Replica.is_vote(self, report: Status?, position: Int) -> Bool {
   report is some(status)
-    and status.promised == ballot
-    and status.version.ballot == ballot
+    and @leaves_free(status.promised)
+    and status.version.ballot == @log_ballot
     and position < status.version.size
 }
 
@@ -154,6 +199,8 @@ pub fn Replica.piece_for(self, peer: Status) -> Piece? {
 pub spec fn is_adoption(before: Replica, after: Replica, piece: Piece) -> Bool {
   kept = if before.log_ballot == piece.ballot { before.log.size } else { before.committed }
   after.me == before.me
+    and after.closed_round == before.closed_round
+    and after.void_round == before.void_round
     and before.log_ballot <= piece.ballot
     and after.log_ballot == piece.ballot
     and after.promised
@@ -174,7 +221,7 @@ pub fn Replica.adopt(edit self, piece: Piece) {
   matching = if piece.ballot == @log_ballot { @log.size } else { @committed }
   if piece.ballot < @log_ballot or piece.start > matching { return }
 
-  @promise(piece.ballot)
+  if piece.ballot > @promised { @promised = piece.ballot }
   @log_ballot = piece.ballot
   @log.truncate(matching)
   already_held = matching - piece.start

@@ -87,6 +87,38 @@ test "a site that has promised a higher ballot keeps up with the log, but doesn'
   expect trio.sites[0].committed == 1 and trio.sites[0].is_leading()
 }
 
+// Site 0 closes the round that site 2 has promised, and so does site 1.
+fn Trio.close_on_rival(edit self) {
+  for site in 0..2 {
+    expect @sites[0].void_round == 0
+    @sites[site].close(@sites[2].promised.round)
+    @sites[0].count_closers(@reports([0, 1, 2]))
+  }
+}
+
+test "that site votes again once a majority has closed its round, and then it can't lead" {
+  var trio = after_one_commit()
+  trio.sites[2].stand(trio.reports([1, 2]))
+  trio.close_on_rival()
+  trio.append(0, "b")
+  trio.send_log(0, 2)
+  trio.count_votes(0)
+  expect trio.sites[0].committed == 2
+
+  for site in 0..2 { trio.sites[site].promise(trio.sites[2].promised) }
+  expect not trio.sites[2].try_to_lead(trio.reports([0, 1, 2]))
+}
+
+test "closing a round voids nothing if a majority has already promised it" {
+  var trio = after_one_commit()
+  trio.stand(2, 1)
+  trio.close_on_rival()
+  trio.append(0, "b")
+  for site in 1..3 { trio.send_log(0, site) }
+  trio.count_votes(0)
+  expect trio.sites[0].committed == 1
+}
+
 test "a late piece doesn't shorten a log, and an early one doesn't leave a gap" {
   var trio = after_one_commit()
   late = trio.sites[0].piece_for(trio.sites[2].status()) else panic("site 2 is behind")

@@ -103,7 +103,7 @@ pub spec fn Site.is_fair_turn(self, before: Replica) -> Bool {
     and (@replica.log_ballot == before.log_ballot
       or @has_majority_report(report => replica.clears_to_lead(report, ballot, before.version())))
     and every at in before.committed..@replica.committed {
-      @has_majority_report(report => replica.votes_for(report, ballot, at))
+      @has_majority_report(report => @replica.is_vote(report, at))
     }
 }
 
@@ -223,7 +223,10 @@ pub fn Site.tick(edit self) -> List<Packet> {
   if @holds_office() {
     if not was_in_office or @is_outbid() { @replica.stand(@reports()) }
     if @replica.is_candidate() { @catch_up(edit packets) }
-    if @replica.is_leading() { @lead() }
+    if @replica.is_leading() {
+      @free_followers()
+      @lead()
+    }
   } else {
     @promise_leader()
   }
@@ -262,16 +265,16 @@ fn Site.is_outbid(self) -> Bool {
     == (@replica.promised.site != @me
       or 2 * range_list(0, @contacts.size).count(peer => @may_get_vote(peer)) <= @contacts.size)
 
-  ballot = @replica.promised
-  voters = @reports().count(report => report is some(status) and status.promised <= ballot)
-  ballot.site != @me or not is_majority(voters, @contacts.size)
+  voters = @reports().count(report => report is some(status) and @replica.may_get_vote(status))
+  @replica.promised.site != @me or not is_majority(voters, @contacts.size)
 }
 
 // A site promises only the ballot of the site that it follows, so a rival can't take its vote.
 fn Site.promise_leader(edit self) {
   :follows(leader) = @advert.stance else return
-  beacon = @fresh(@contacts[leader]) else panic("a site follows only one that it hears")
-  @replica.promise(beacon.status.promised)
+  status = @fresh(@contacts[leader])?.status else panic("a site follows only one that it hears")
+  @replica.promise(status.promised)
+  @replica.close(status.closed_round)
 }
 
 fn Site.catch_up(edit self, edit packets: List<Packet>) {
@@ -298,6 +301,19 @@ fn Site.catch_up(edit self, edit packets: List<Packet>) {
   }
 }
 
+// Wins back the votes of followers that have promised a higher ballot. Other sites' promises are
+// left alone, since they may be to this leader's successor.
+fn Site.free_followers(edit self) {
+  for contact in @contacts {
+    theirs = @fresh(contact) else continue
+    if theirs.advert.follows(@me) and theirs.status.promised > @replica.promised {
+      @replica.close(theirs.status.promised.round)
+    }
+  }
+
+  if @replica.void_round < @replica.closed_round { @replica.count_closers(@reports()) }
+}
+
 fn Site.lead(edit self) {
   require @replica.is_leading()
   claim identical(self, Site { ..old self, replica: @replica, logged: @logged, reader: @reader })
@@ -319,9 +335,9 @@ fn Site.lead(edit self) {
   @replica.count_votes(reports)
   @reader.catch_up(@replica.committed_entries())
   prove every at in old @replica.committed..@replica.committed {
-    @has_majority_report(report => replica.votes_for(report, @replica.promised, at))
+    @has_majority_report(report => @replica.is_vote(report, at))
   } by {
-    count_reports(self, reports, report => replica.votes_for(report, @replica.log_ballot, at))
+    count_reports(self, reports, report => @replica.is_vote(report, at))
   }
 }
 

@@ -54,7 +54,7 @@ test "the only site with a majority wins with an empty log, and puts the committ
   expect sites[4].committed_labels() == "old new"
 }
 
-test "a leader ignores a higher promise until it needs that site, and then renews its ballot" {
+test "a leader voids a higher promise, and then commits with that site in the same round" {
   var sites = new_sites(3)
   run(edit sites, 20, [(0, 1)])
   sites[2].replica.promise(Ballot { round: 7, site: 2 })
@@ -66,11 +66,32 @@ test "a leader ignores a higher promise until it needs that site, and then renew
   _ = sites[2].enter(:load("b"))
   for _ in 0..20 {
     run(edit sites, 1, [(0, 2)])
+    expect sites[0].is_leading()
+  }
+
+  expect sites[0].replica.promised.round == 1
+  expect sites[2].committed_labels() == "a b"
+}
+
+test "a leader that has no majority to void a higher promise renews its ballot, in office" {
+  var sites = new_sites(3)
+  run(edit sites, 20, [(0, 1)])
+  sites[2].replica.promise(Ballot { round: 7, site: 2 })
+  _ = sites[2].enter(:load("a"))
+  for _ in 0..20 {
+    run(edit sites, 1, [(0, 2)])
     expect sites[0].holds_office()
   }
 
-  expect sites[0].replica.promised.round == 8
-  expect sites[2].committed_labels() == "a b"
+  expect sites[0].replica.promised.round == 8 and sites[2].committed_labels() == "a"
+}
+
+test "a candidate stands again if a site that it needs has closed its round" {
+  var sites = new_sites(3)
+  while not sites[0].holds_office() { run(edit sites, 1, [(0, 1)]) }
+  sites[1].replica.close(4)
+  run(edit sites, 10, [(0, 1)])
+  expect leaders(sites) == [0] and sites[0].replica.promised.round == 5
 }
 
 test "a leader that's handed a later ballot's log stands again, and keeps that log" {

@@ -92,6 +92,6 @@ proof fn reports_clear(past: [Replica], site: Site, candidate: Replica) {
 proof fn reports_choose(past: [Replica], site: Site, leader: Replica, at: Size) {
   require has_heard_truth(site, past), past.has(leader), leader.me == site.me
   require leader.promised == leader.log_ballot, at < leader.log.size
-  require site.has_majority_report(report => replica.votes_for(report, leader.promised, at))
+  require site.has_majority_report(report => leader.is_vote(report, at))
   claim is_chosen(site.site_count(), past, leader.log_ballot, at)
 }

@@ -31,5 +31,5 @@ spec fn Site.may_get_vote(self, peer: Int) -> Bool {
   peer == @me
     or (@contacts.get(peer) is some(some(last))
       and @beat - last.heard_at <= patience
-      and last.beacon.status.promised <= @replica.promised)
+      and @replica.may_get_vote(last.beacon.status))
 }
