@@ -93,6 +93,15 @@ test "a remark after the list of sites isn't taken for more sites" with scenario
   })
 }
 
+test "a comma isn't taken for part of a site's name" with scenarios {
+  with_tool(() => {
+    expect run_command("", input: "sites pit yard, port, dam\n")
+      == refusal("line 1: a site's name can't contain ',', but 'yard,' does")
+    expect run_command("", input: "# Night shift, wet season\nsites pit,yard,port\n")
+      == refusal("line 2: a site's name can't contain ',', but 'pit,yard,port' does")
+  })
+}
+
 test "sites that are far from the leader get their tallies, and learn of every commit"
     with scenarios {
   with_tool(() => {
