@@ -103,6 +103,17 @@ test "a remark at the end of a line never changes the plan" (remark: Remark) {
   expect is_refused_or_read_as_sample(lines.join("\n"))
 }
 
+// The plan is cut short at that line, so that no later one can give the mistake away.
+test "a comma is refused at its own line, anywhere but in a label or a comment" {
+  at = each(0..sample_lines.size)
+  var line = copy sample_lines[at]
+  line.insert(each(0..=line.size), each(",", ", ", " , "))
+  text = sample_lines[..at].join("\n") + if at == 0 { line } else { "\n{line}" }
+  if not line.starts_with("#") {
+    expect parse(text) fails Mistake { line_number, .. } and line_number == at + 1
+  }
+}
+
 // These are all that Unicode counts as ending a line.
 const line_ends: List<Text> = [
   "\n",
