@@ -89,8 +89,8 @@ SPEC.md is a short brief. The owner has confirmed each of these readings.
 - A run lasts 60 ticks, plus 3 for each site, after the plan's last line, and then until the mine
   has settled. If that took more than another 9 for each site, it would be a bug, and the command
   would panic rather than print a summary.
-- A site's name is one word that has no `-` and doesn't start with `#`. A comment needs a line of
-  its own, and a `#` in a label is part of the label.
+- A site's name is one word that has no `-` or `,` and doesn't start with `#`. A comment needs a
+  line of its own. A `#` or a `,` in a label is part of the label.
 - Spaces and tabs in a label are collapsed to one space.
 - A plan's lines end in LF or CR LF. A line with any other control character inside it, apart from
   a tab, is refused, even if it's a comment. So is one with a mark that changes the text's direction.

@@ -17,6 +17,7 @@ pub data Plan { names: List<Text>, steps: List<Step> }
 pub type Problem =
   | no_sites
   | bad_name(Text)
+  | comma_in_name(Text)
   | comment_among_names
   | repeated_name(Text)
   | bad_tick(Text)
@@ -32,6 +33,7 @@ pub fn Problem.message(self) -> Text {
   match self {
     :no_sites => "expected 'sites' and at least one name"
     :bad_name(name) => "a site's name can't contain '-', but '{name}' does"
+    :comma_in_name(name) => "a site's name can't contain ',', but '{name}' does"
     :comment_among_names =>
       "a site's name can't start with '#', and a comment needs a line of its own"
     :repeated_name(name) => "'{name}' is listed twice"
@@ -72,6 +74,7 @@ fn Plan.add_sites(edit self, words: [Str]) {
   for name in words[1..] {
     if name.starts_with("#") { fail Problem.comment_among_names }
     if name.has('-') { fail Problem.bad_name(name) }
+    if name.has(',') { fail Problem.comma_in_name(name) }
     if @names.has(name) { fail Problem.repeated_name(name) }
     @names.push(name)
   }

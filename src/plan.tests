@@ -38,6 +38,7 @@ test problem_in {
   "sites"                                => :no_sites
   "0 heal"                               => :no_sites
   "sites rail-yard"                      => :bad_name("rail-yard")
+  "sites a b, c, d"                      => :comma_in_name("b,")
   "sites a b # north"                    => :comment_among_names
   "sites pit#1 pit#2"                    => none
   "sites a b a"                          => :repeated_name("a")
