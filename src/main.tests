@@ -602,3 +602,13 @@ test "a leader commits at once with the vote of a candidate that failed before i
     expect run_command("--summary --seed 2", input: input) == CommandResult { stdout }
   })
 }
+
+test "a log that reaches a winner from a rival with a later ballot is reported as a fetch"
+    with scenarios {
+  with_tool(() => {
+    input = "sites pit yard port\n0 load yard train 1\n8 only\n50 join pit-port"
+    output = run_command("--seed 850", input: input).stdout
+    expect output.lines().filter(line => line.contains("fetches"))
+      == ["    7  pit fetches the log from yard, and now has 1 load"]
+  })
+}
