@@ -5,7 +5,7 @@ import random { Rng }
 import ./entries
 import ./mine { Event, Mine, Stall, StallReason }
 import ./network { Link }
-import ./replica { Ballot }
+import ./replica { Ballot, Version }
 import ./tallies { Answer }
 
 type SiteCount = Int where 1 <= it <= 7
@@ -95,12 +95,14 @@ fn Trial.sites_with_path_to(self, target: Size) -> Set<Size> {
 fn Trial.run(edit self, ticks: Int) -> List<Event> {
   var events = List<Event>()
   for _ in 0..ticks {
-    candidates = @mine.sites().map(site => site.holds_office() and not site.is_leading())
-    for event in @mine.step() {
-      if event is :fetched(site, _, _) { expect candidates[site] }
-      @check_event(event)
-      events.push(event)
-    }
+    winners_logs: List<Version?> = @mine.sites().map(site => {
+      if site.holds_office() and not site.is_leading() { site.replica.version() } else { none }
+    })
+
+    latest = @mine.step()
+    for event in latest { @check_event(event) }
+    for site, had in winners_logs { @check_fetches(site, had, latest) }
+    events.append(latest)
 
     expect @stall?.reason == @reason_to_stall() and @mine.stall == @stall
     expect entries.loads_in(@mine.committed).map(load => load.label) == @committed
@@ -110,6 +112,18 @@ fn Trial.run(edit self, ticks: Int) -> List<Event> {
   }
 
   events
+}
+
+// `had` is the site's log before the tick, if it was then a winner that didn't lead yet.
+fn Trial.check_fetches(self, site: Size, had: Version?, events: [Event]) {
+  fetch = events.last_where(event => event is :fetched(winner, _, _) and winner == site)
+  if had is none {
+    expect fetch is none
+  } else if not @mine.sites()[site].is_leading() {
+    replica = @mine.sites()[site].replica
+    expect (fetch is not none) == (replica.version() != had)
+    if fetch is some(:fetched(_, _, count)) { expect count == entries.count_loads(replica.log) }
+  }
 }
 
 // A stall, as NOTES.md defines it.
@@ -247,6 +261,16 @@ test "after any churn, leadership settles, the loads are committed and the talli
   for site in 0..site_count {
     labels = trial.entered.filter(load => load.site == site).map(load => load.label)
     expect trial.committed.filter(label => labels.has(label)) == labels
+  }
+}
+
+// Two sites win at once in few of these runs, and in fewer still does one get the other's log.
+test "each log that reaches a winner before it leads is reported, however the first election goes" {
+  set_time_limit(120s)
+  for seed in 0..10_000 {
+    var trial = Trial(3 + seed % 2, seed)
+    trial.enter(seed % 3)
+    _ = trial.run(12)
   }
 }
 
