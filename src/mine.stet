@@ -99,8 +99,9 @@ pub fn Mine.step(edit self) -> List<Event> {
   claim every site in @sites() { site.replica.committed_entries().is_prefix_of(@committed) }
 
   answered: List<Size> = @sites().map(site => site.reader.answers.size)
+  catching_up = @catching_up()
   var events = List<Event>()
-  for packet in take @network.advance() { @deliver(packet, edit events) }
+  for packet in take @network.advance() { @deliver(packet, catching_up, edit events) }
   for me in 0..@sites().size { @tick_site(me, edit events) }
   @note_stall(edit events)
   @note_commits(edit events)
@@ -249,7 +250,13 @@ fn Mine.supports(self, voter: Site, leader: Site) -> Bool {
     and leader.replica.leaves_free(voter.replica.promised)
 }
 
-fn Mine.deliver(edit self, take packet: Packet, edit events: List<Event>) {
+// Whether each site is a winner that has yet to lead. Ask between ticks, since a log from a later
+// ballot leaves a winner and a leader alike with no ballot of their own, until they stand again.
+fn Mine.catching_up(self) -> List<Bool> {
+  @sites().map(site => site.holds_office() and not site.is_leading())
+}
+
+fn Mine.deliver(edit self, take packet: Packet, catching_up: [Bool], edit events: List<Event>) {
   proved require @cluster.sent.has(packet)
   claim (old @cluster.sent).is_prefix_of(@cluster.sent)
 
@@ -259,7 +266,7 @@ fn Mine.deliver(edit self, take packet: Packet, edit events: List<Event>) {
   if @cluster.deliver(packet) is some(reply) { @network.send(reply) }
 
   site = @sites()[me]
-  if site.holds_office() and site.replica.is_candidate() and site.replica.version() != had {
+  if catching_up[me] and site.replica.version() != had {
     events.push(:fetched(site.me, source, entries.count_loads(site.replica.log)))
   }
 }

@@ -219,7 +219,7 @@ test "a site that hears a majority only in turns may commit a load, though the s
 test "a later ballot's log that comes to a leader unasked isn't reported as a fetch" {
   var mine = led_by_first(3, [1, 2], 1), events = List<Event>()
   piece = Piece { ballot: Ballot { round: 4, site: 2 }, start: 0, entries: [], committed: 0 }
-  mine.deliver(Packet { from: 2, to: 0, message: :log(piece) }, edit events)
+  mine.deliver(Packet { from: 2, to: 0, message: :log(piece) }, mine.catching_up(), edit events)
   expect mine.sites()[0].replica.log_ballot == piece.ballot and events.is_empty()
 }
 
