@@ -66,15 +66,19 @@ pub type Cluster {
 pub spec data Team { leader: SiteId, ballot: Ballot, members: List<SiteId> }
 
 // The leader leads under the ballot. The members are a majority, and all follow it and have
-// promised that ballot. The leader has heard that each follows it, and each that it holds office.
+// promised that ballot or a void one. The leader has heard that each follows it, and each that it
+// holds office.
 pub spec fn Cluster.is_working(self, team: Team) -> Bool {
   opaque
   team.members.has(team.leader)
+    and team.leader < @sites.size
+    and @sites[team.leader].replica.promised == team.ballot
     and 2 * range_list(0, @sites.size).count(site => is_member(team, site)) > @sites.size
     and (every member in team.members {
       member < @sites.size
         and @sites[member].advert.follows(team.leader)
-        and @sites[member].replica.promised == team.ballot
+        and @sites[member].replica.promised >= team.ballot
+        and @sites[team.leader].replica.leaves_free(@sites[member].replica.promised)
     })
     and @sites[team.leader].replica.is_leading()
     and every member in team.members {
@@ -240,7 +244,7 @@ pub fn Cluster.tick(edit self, me: SiteId) -> List<Packet> {
     if me == team.leader { leader_hears_support(old self, team) }
     if me != team.leader and team.members.has(me) { leader_promised_no_more(old self, team, me) }
     prove if team.members.has(me) {
-      @sites[me].advert.follows(team.leader) and @sites[me].replica.promised == team.ballot
+      @sites[me].advert.follows(team.leader) and @sites[me].replica.promised == before.promised
     }
 
     prove @sites[team.leader].replica.is_leading()

@@ -145,12 +145,21 @@ pub fn Replica.append(edit self, take entry: Entry) {
 pub fn Replica.count_closers(edit self, reports: [Status?]) {
   require @is_leading()
 
-  closers = reports.count(report => @is_closer(report))
+  closers = reports.count(report => {
+    report is some(status)
+      and @leaves_free(status.promised)
+      and status.closed_round >= @closed_round
+  })
+
   if is_majority(closers, reports.size) { @void_round = @closed_round }
 }
 
-pub fn Replica.is_closer(self, report: Status?) -> Bool {
-  report is some(status) and @leaves_free(status.promised) and status.closed_round >= @closed_round
+// Whether the report shows that its site will never promise a ballot that's newly void: one above
+// the leader's, in a round after `void_round` that the leader has closed.
+pub spec fn has_closed(report: Status?, leader: Replica, void_round: Int) -> Bool {
+  report is some(status)
+    and (status.promised <= leader.promised or status.promised.round <= void_round)
+    and status.closed_round >= leader.closed_round
 }
 
 // Commits each entry that a majority has voted for.
@@ -229,12 +238,17 @@ pub fn Replica.adopt(edit self, piece: Piece) {
   @committed = max(@committed, piece.committed)
 }
 
-// The states that a replica passes through in one tick: once it has promised, once it has started
-// to lead, once it has added entries, and once it has committed.
+// The states that a replica passes through in one tick: once it has promised and closed, once it
+// has started to lead, once it has voided, once it has added entries, and once it has committed.
 pub spec fn stages(before: Replica, after: Replica) -> [Replica] {
-  if after.promised < before.promised or after.log.size < before.log.size { return [after] }
+  if after.promised < before.promised
+      or after.closed_round < before.closed_round
+      or after.log.size < before.log.size {
+    return [after]
+  }
 
-  promised = Replica { ..before, promised: after.promised }
+  promised = Replica { ..before, promised: after.promised, closed_round: after.closed_round }
   led = Replica { ..promised, log_ballot: after.log_ballot }
-  [promised, led, Replica { ..led, log: after.log }, after]
+  voided = Replica { ..led, void_round: after.void_round }
+  [promised, led, voided, Replica { ..voided, log: after.log }, after]
 }

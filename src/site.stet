@@ -71,7 +71,7 @@ pub spec fn Site.hears_support(self, peer: Int) -> Bool {
   peer == @me
     or (@recent_beacon(peer) is some(beacon)
       and beacon.advert.backs(@me)
-      and beacon.status.promised <= @replica.promised)
+      and @replica.leaves_free(beacon.status.promised))
 }
 
 // A site says nothing but the truth about itself.
@@ -90,12 +90,20 @@ pub spec fn Site.has_majority_report(self, test: fn(Status?) -> Bool) -> Bool {
     > @contacts.size
 }
 
-// All that a tick may do to the replica, which was `before`. It may raise its promise. It may start
-// to lead, if a majority clears it to. Only a leader adds entries, or commits those that have
-// votes.
+// All that a tick may do to the replica, which was `before`. It may raise its promise, to a round
+// that's open, and close rounds. It may start to lead, if a majority clears it to. Only a leader
+// voids the rounds that a majority has closed, adds entries, or commits those that have votes.
 pub spec fn Site.is_fair_turn(self, before: Replica) -> Bool {
   ballot = @replica.promised
   before.promised <= ballot
+    and (ballot == before.promised or ballot.round > before.closed_round)
+    and before.closed_round <= @replica.closed_round
+    and (@replica.void_round == before.void_round
+      or (@replica.is_leading()
+        and @replica.void_round == @replica.closed_round
+        and @has_majority_report(
+          report => replica.has_closed(report, @replica, before.void_round)
+        )))
     and before.log.is_prefix_of(@replica.log)
     and before.committed <= @replica.committed
     and (@replica.is_leading()
@@ -216,8 +224,10 @@ pub fn Site.tick(edit self) -> List<Packet> {
   heard = @contacts.map(contact => @fresh(contact)?.advert)
   proof if was_in_office { count_support(old self, heard, advert => advert.backs(@me)) }
   @advert = election.next_advert(@me, heard)
-  prove range_list(0, @contacts.size).count(peer => (old self).hears_support(peer))
-    <= range_list(0, @contacts.size).count(peer => @may_get_vote(peer))
+  prove if @replica.is_leading() {
+    range_list(0, @contacts.size).count(peer => (old self).hears_support(peer))
+      <= range_list(0, @contacts.size).count(peer => @may_get_vote(peer))
+  }
 
   var packets = List<Packet>()
   if @holds_office() {
@@ -286,6 +296,8 @@ fn Site.catch_up(edit self, edit packets: List<Packet>) {
   claim @replica.promised == old @replica.promised,
     @replica.log == old @replica.log,
     @replica.committed == old @replica.committed
+  claim @replica.closed_round == old @replica.closed_round,
+    @replica.void_round == old @replica.void_round
   claim @is_fair_turn(old @replica)
 
   reports = @reports()
@@ -304,6 +316,12 @@ fn Site.catch_up(edit self, edit packets: List<Packet>) {
 // Wins back the votes of followers that have promised a higher ballot. Other sites' promises are
 // left alone, since they may be to this leader's successor.
 fn Site.free_followers(edit self) {
+  require @replica.is_leading()
+  claim identical(self, Site { ..old self, replica: @replica })
+  claim @replica.promised == old @replica.promised, @replica.log_ballot == old @replica.log_ballot
+  claim @replica.log == old @replica.log, @replica.committed == old @replica.committed
+  claim @is_fair_turn(old @replica)
+
   for contact in @contacts {
     theirs = @fresh(contact) else continue
     if theirs.advert.follows(@me) and theirs.status.promised > @replica.promised {
@@ -311,13 +329,23 @@ fn Site.free_followers(edit self) {
     }
   }
 
-  if @replica.void_round < @replica.closed_round { @replica.count_closers(@reports()) }
+  if @replica.void_round == @replica.closed_round { return }
+
+  reports = @reports()
+  proof count_reports(
+    self,
+    reports,
+    report => replica.has_closed(report, @replica, @replica.void_round),
+  )
+  @replica.count_closers(reports)
 }
 
 fn Site.lead(edit self) {
   require @replica.is_leading()
   claim identical(self, Site { ..old self, replica: @replica, logged: @logged, reader: @reader })
   claim @replica.promised == old @replica.promised, @replica.log_ballot == old @replica.log_ballot
+  claim @replica.closed_round == old @replica.closed_round,
+    @replica.void_round == old @replica.void_round
   claim @is_fair_turn(old @replica), @has_added_in_order(old @replica.log)
 
   lacking = @inbox.beyond(@logged)

@@ -9,17 +9,33 @@ spec fn is_no_better(a: Replica, b: Replica) -> Bool {
   a.log_ballot < b.log_ballot or (a.log_ballot == b.log_ballot and a.log.size <= b.log.size)
 }
 
+// The ballot's leader has known that this promise doesn't stand in the way of a vote.
+spec fn was_free(past: [Replica], ballot: Ballot, promised: Ballot) -> Bool {
+  ballot.round > 0 and any leader in past {
+    leader.log_ballot == ballot and (promised <= ballot or promised.round <= leader.void_round)
+  }
+}
+
+// A later leader may have relied on this promise, so it can never be void.
+spec fn is_bound(past: [Replica], ballot: Ballot, promised: Ballot) -> Bool {
+  any state in past { ballot < state.log_ballot and state.log_ballot <= promised }
+}
+
+spec fn has_position(state: Replica, site: Int, ballot: Ballot, at: Int) -> Bool {
+  state.me == site and state.log_ballot == ballot and at < state.log.size
+}
+
 spec fn has_voted(past: [Replica], site: Int, ballot: Ballot, at: Int) -> Bool {
   any state in past {
-    state.me == site
-      and state.promised == ballot
-      and state.log_ballot == ballot
-      and at < state.log.size
+    has_position(state, site, ballot, at) and was_free(past, ballot, state.promised)
   }
 }
 
 spec fn may_vote(sites: [Replica], past: [Replica], site: Int, ballot: Ballot, at: Int) -> Bool {
-  has_voted(past, site, ballot, at) or (0 <= site < sites.size and sites[site].promised <= ballot)
+  (0 <= site < sites.size and not is_bound(past, ballot, sites[site].promised))
+    or any state in past {
+      has_position(state, site, ballot, at) and not is_bound(past, ballot, state.promised)
+    }
 }
 
 spec fn is_chosen(site_count: Int, past: [Replica], ballot: Ballot, at: Int) -> Bool {
@@ -85,20 +101,53 @@ spec fn trails_its_leader(sites: [Replica], state: Replica) -> Bool {
     or (state.log_ballot.site < sites.size and is_no_better(state, sites[state.log_ballot.site]))
 }
 
-spec fn has_promised(sites: [Replica], site: Int, ballot: Ballot) -> Bool {
-  0 <= site < sites.size and ballot <= sites[site].promised
+// A promise that only came with the ballot's log doesn't count.
+spec fn has_promised(past: [Replica], site: Int, ballot: Ballot) -> Bool {
+  any state in past {
+    state.me == site and state.promised == ballot and state.log_ballot != ballot
+  }
 }
 
 // Nobody has a log from a ballot until a majority has promised it.
-spec fn was_granted(sites: [Replica], ballot: Ballot) -> Bool {
+spec fn was_granted(site_count: Int, past: [Replica], ballot: Ballot) -> Bool {
   opaque
   ballot.round == 0
-    or 2 * range_list(0, sites.size).count(site => has_promised(sites, site, ballot)) > sites.size
+    or 2 * range_list(0, site_count).count(site => has_promised(past, site, ballot)) > site_count
 }
 
-// A site's promise and its log only move forward.
+spec fn has_refused(past: [Replica], site: Int, ballot: Ballot) -> Bool {
+  any state in past {
+    state.me == site and state.promised < ballot and ballot.round <= state.closed_round
+  }
+}
+
+spec fn is_void(site_count: Int, past: [Replica], ballot: Ballot) -> Bool {
+  opaque
+  2 * range_list(0, site_count).count(site => has_refused(past, site, ballot)) > site_count
+}
+
+// A majority has refused each ballot that the replica takes to be void.
+spec fn voids_rightly(site_count: Int, past: [Replica], state: Replica) -> Bool {
+  every ballot: Ballot {
+    if state.log_ballot < ballot and 0 < ballot.round <= state.void_round {
+      is_void(site_count, past, ballot)
+    }
+  }
+}
+
+// A site's promise, its closed round and its log only move forward.
 spec fn precedes(earlier: Replica, later: Replica) -> Bool {
-  earlier.promised <= later.promised and is_no_better(earlier, later)
+  earlier.promised <= later.promised
+    and earlier.closed_round <= later.closed_round
+    and is_no_better(earlier, later)
+    and keeps_closed(earlier, later)
+}
+
+// In a closed round, a new promise comes only with a log.
+spec fn keeps_closed(earlier: Replica, later: Replica) -> Bool {
+  later.promised == earlier.promised
+    or later.promised.round > earlier.closed_round
+    or later.promised == later.log_ballot
 }
 
 spec fn is_history(sites: [Replica], past: [Replica]) -> Bool {
@@ -106,7 +155,7 @@ spec fn is_history(sites: [Replica], past: [Replica]) -> Bool {
     and (every state in past { state.me < sites.size and precedes(state, sites[state.me]) })
     and every a in past {
       every b in past {
-        if a.me == b.me and a.promised < b.promised { is_no_better(a, b) }
+        if a.me == b.me and a.promised < b.promised { precedes(a, b) }
       }
     }
 }
@@ -117,14 +166,48 @@ spec fn is_sound(sites: [Replica], past: [Replica]) -> Bool {
       every b in past { matches(a, b) }
     })
     and (every state in past { trails_its_leader(sites, state) })
-    and (every state in past { was_granted(sites, state.log_ballot) })
+    and (every state in past { was_granted(sites.size, past, state.log_ballot) })
+    and (every state in past { voids_rightly(sites.size, past, state) })
     and (every state in past { is_safe(sites, past, state) })
     and every state in past { commits_are_decided(sites.size, past, state) }
 }
 
+// Nobody leads under a void ballot, since some site would have both promised and refused it.
+proof fn void_never_leads(sites: [Replica], past: [Replica], voider: Replica, later: Replica) {
+  require is_sound(sites, past), past.has(voider), past.has(later)
+  claim if voider.log_ballot < later.log_ballot and later.log_ballot.round > 0 {
+    later.log_ballot.round > voider.void_round
+  }
+
+  spec ballot = later.log_ballot
+  prove not (was_granted(sites.size, past, ballot)
+      and ballot.round > 0
+      and is_void(sites.size, past, ballot)) by {
+    counts_overlap(
+      range_list(0, sites.size),
+      site => has_promised(past, site, ballot),
+      site => has_refused(past, site, ballot),
+    )
+  }
+}
+
 proof fn chosen_is_choosable(sites: [Replica], past: [Replica], ballot: Ballot, at: Int) {
-  require is_chosen(sites.size, past, ballot, at)
+  require is_sound(sites, past), is_chosen(sites.size, past, ballot, at)
   claim is_choosable(sites, past, ballot, at)
+
+  prove every voider in past {
+    every later in past {
+      if voider.log_ballot < later.log_ballot and later.log_ballot.round > 0 {
+        later.log_ballot.round > voider.void_round
+      }
+    }
+  } by {
+    void_never_leads(sites, past, voider, later)
+  }
+
+  prove every site in 0..sites.size {
+    if has_voted(past, site, ballot, at) { may_vote(sites, past, site, ballot, at) }
+  }
 }
 
 // A committed entry is in every log from a later ballot.
@@ -147,10 +230,32 @@ proof fn later_log_has_it(sites: [Replica], past: [Replica], a: Replica, b: Repl
 }
 
 // Promises only rise, so a step never makes anything newly choosable.
+proof fn was_choosable(sites: [Replica], past: [Replica], next: Replica, ballot: Ballot, at: Int) {
+  require next.me < sites.size, sites[next.me].promised <= next.promised
+  require is_choosable(sites.with_item_at(next.me, next), past + [next], ballot, at)
+  claim is_choosable(sites, past, ballot, at)
+
+  prove every site in 0..sites.size {
+    if may_vote(sites.with_item_at(next.me, next), past + [next], site, ballot, at) {
+      may_vote(sites, past, site, ballot, at)
+    }
+  }
+}
+
 proof fn safe_stays(sites: [Replica], past: [Replica], next: Replica, state: Replica) {
   require next.me < sites.size, sites[next.me].promised <= next.promised
   require is_safe(sites, past, state)
   claim is_safe(sites.with_item_at(next.me, next), past + [next], state)
+
+  prove every lower: Ballot {
+    every at: Size {
+      if is_choosable(sites.with_item_at(next.me, next), past + [next], lower, at) {
+        is_choosable(sites, past, lower, at)
+      }
+    }
+  } by {
+    was_choosable(sites, past, next, lower, at)
+  }
 }
 
 // Votes are never withdrawn, so what's chosen stays chosen.
@@ -159,9 +264,14 @@ proof fn decided_stays(site_count: Int, past: [Replica], next: Replica, state: R
   claim commits_are_decided(site_count, past + [next], state)
 }
 
-proof fn granted_stays(sites: [Replica], next: Replica, ballot: Ballot) {
-  require next.me < sites.size, sites[next.me].promised <= next.promised, was_granted(sites, ballot)
-  claim was_granted(sites.with_item_at(next.me, next), ballot)
+proof fn granted_stays(site_count: Int, past: [Replica], next: Replica, ballot: Ballot) {
+  require was_granted(site_count, past, ballot)
+  claim was_granted(site_count, past + [next], ballot)
+}
+
+proof fn void_stays(site_count: Int, past: [Replica], next: Replica, state: Replica) {
+  require voids_rightly(site_count, past, state)
+  claim voids_rightly(site_count, past + [next], state)
 }
 
 proof fn history_grows(sites: [Replica], past: [Replica], next: Replica) {
@@ -174,8 +284,10 @@ proof fn step_is_sound(sites: [Replica], past: [Replica], next: Replica) {
   require is_sound(sites, past), next.me < sites.size, precedes(sites[next.me], next)
   require every state in past { matches(state, next) }
   require next.log_ballot.site == next.me or trails_its_leader(sites, next)
-  require was_granted(sites, next.log_ballot)
-  require is_safe(sites, past, next), commits_are_decided(sites.size, past, next)
+  require was_granted(sites.size, past, next.log_ballot), voids_rightly(sites.size, past, next)
+  require is_safe(sites, past, next)
+    or is_safe(sites.with_item_at(next.me, next), past + [next], next)
+  require commits_are_decided(sites.size, past, next)
   claim is_sound(sites.with_item_at(next.me, next), past + [next])
 
   spec new_sites = sites.with_item_at(next.me, next)
@@ -186,12 +298,16 @@ proof fn step_is_sound(sites: [Replica], past: [Replica], next: Replica) {
   }
 
   prove every state in new_past { trails_its_leader(new_sites, state) }
-  prove every state in new_past { was_granted(new_sites, state.log_ballot) } by {
-    granted_stays(sites, next, state.log_ballot)
+  prove every state in new_past { was_granted(sites.size, new_past, state.log_ballot) } by {
+    granted_stays(sites.size, past, next, state.log_ballot)
+  }
+
+  prove every state in new_past { voids_rightly(sites.size, new_past, state) } by {
+    void_stays(sites.size, past, next, state)
   }
 
   prove every state in new_past { is_safe(new_sites, new_past, state) } by {
-    safe_stays(sites, past, next, state)
+    if is_safe(sites, past, state) { safe_stays(sites, past, next, state) }
   }
 
   prove every state in new_past { commits_are_decided(sites.size, new_past, state) } by {
@@ -199,13 +315,19 @@ proof fn step_is_sound(sites: [Replica], past: [Replica], next: Replica) {
   }
 }
 
+spec fn has_same_rounds(a: Replica, b: Replica) -> Bool {
+  a.closed_round == b.closed_round and a.void_round == b.void_round
+}
+
 spec fn has_same_log(a: Replica, b: Replica) -> Bool {
   a.log_ballot == b.log_ballot and a.log == b.log
 }
 
+// This also covers closing a round, and voiding one.
 proof fn promising_is_sound(sites: [Replica], past: [Replica], next: Replica) {
   require is_sound(sites, past), next.me < sites.size, has_same_log(sites[next.me], next)
-  require sites[next.me].promised <= next.promised, next.committed == sites[next.me].committed
+  require precedes(sites[next.me], next), next.committed == sites[next.me].committed
+  require voids_rightly(sites.size, past, next)
   claim is_sound(sites.with_item_at(next.me, next), past + [next])
 
   step_is_sound(sites, past, next)
@@ -215,6 +337,7 @@ proof fn appending_is_sound(sites: [Replica], past: [Replica], next: Replica) {
   require is_sound(sites, past), next.me < sites.size, next.log_ballot.site == next.me
   require next.promised == sites[next.me].promised, next.log_ballot == sites[next.me].log_ballot
   require sites[next.me].log.is_prefix_of(next.log), next.committed == sites[next.me].committed
+  require has_same_rounds(sites[next.me], next)
   claim is_sound(sites.with_item_at(next.me, next), past + [next])
 
   step_is_sound(sites, past, next)
@@ -223,6 +346,7 @@ proof fn appending_is_sound(sites: [Replica], past: [Replica], next: Replica) {
 proof fn committing_is_sound(sites: [Replica], past: [Replica], next: Replica) {
   require is_sound(sites, past), next.me < sites.size
   require has_same_log(sites[next.me], next), next.promised == sites[next.me].promised
+  require has_same_rounds(sites[next.me], next)
   require every at in sites[next.me].committed..next.committed {
     is_chosen(sites.size, past, next.log_ballot, at)
   }
@@ -243,34 +367,41 @@ spec fn has_cleared(past: [Replica], site: Int, candidate: Replica) -> Bool {
 proof fn candidate_has_choosable(
   sites: [Replica],
   past: [Replica],
-  candidate: Replica,
+  next: Replica,
   lower: Ballot,
   at: Size,
 ) {
-  require is_sound(sites, past), past.has(candidate)
-  require 2 * range_list(0, sites.size).count(site => has_cleared(past, site, candidate))
+  require is_sound(sites, past), next.me < sites.size
+  require next.promised == sites[next.me].promised, next.log_ballot == next.promised
+  require 2 * range_list(0, sites.size).count(site => has_cleared(past, site, sites[next.me]))
     > sites.size
-  require lower < candidate.promised, is_choosable(sites, past, lower, at)
+  require lower < next.promised
+  require is_choosable(sites.with_item_at(next.me, next), past + [next], lower, at)
+
+  spec candidate = sites[next.me]
   claim at < candidate.log.size and was_proposed(past, lower, at, candidate.log[at])
 
   counts_overlap(
     range_list(0, sites.size),
     site => has_cleared(past, site, candidate),
-    site => may_vote(sites, past, site, lower, at),
+    site => may_vote(sites.with_item_at(next.me, next), past + [next], site, lower, at),
   )
 
-  // The site that's in both majorities has promised a higher ballot, so its vote is in the past.
-  prove any site in 0..sites.size {
-    has_cleared(past, site, candidate) and has_voted(past, site, lower, at)
+  // The site that's in both majorities is now bound by its promise, so its vote came before that.
+  prove any state in past {
+    has_cleared(past, state.me, candidate)
+      and has_position(state, state.me, lower, at)
+      and state.promised < candidate.promised
   }
 
   prove lower < candidate.log_ballot or (lower == candidate.log_ballot and at < candidate.log.size)
+  was_choosable(sites, past, next, lower, at)
 }
 
 proof fn leading_is_sound(sites: [Replica], past: [Replica], next: Replica) {
   require is_sound(sites, past), next.me < sites.size
   require sites[next.me].is_candidate(), next.promised == sites[next.me].promised
-  require next.log_ballot == next.promised
+  require next.log_ballot == next.promised, has_same_rounds(sites[next.me], next)
   require next.log == sites[next.me].log, next.committed == sites[next.me].committed
   require 2 * range_list(0, sites.size).count(site => has_cleared(past, site, sites[next.me]))
     > sites.size
@@ -279,26 +410,29 @@ proof fn leading_is_sound(sites: [Replica], past: [Replica], next: Replica) {
   spec candidate = sites[next.me]
   prove past.has(candidate)
   prove every site in 0..sites.size {
-    if has_cleared(past, site, candidate) { has_promised(sites, site, next.promised) }
+    if has_cleared(past, site, candidate) { has_promised(past, site, next.promised) }
   }
 
-  prove was_granted(sites, next.log_ballot)
+  prove was_granted(sites.size, past, next.log_ballot)
   prove every lower: Ballot {
     every at: Size {
-      if lower < next.log_ballot and is_choosable(sites, past, lower, at) {
+      if lower < next.log_ballot
+          and is_choosable(sites.with_item_at(next.me, next), past + [next], lower, at) {
         at < next.log.size and was_proposed(past, lower, at, next.log[at])
       }
     }
   } by {
-    candidate_has_choosable(sites, past, candidate, lower, at)
+    candidate_has_choosable(sites, past, next, lower, at)
   }
 
+  prove is_safe(sites.with_item_at(next.me, next), past + [next], next)
   step_is_sound(sites, past, next)
 }
 
 proof fn adopting_is_sound(sites: [Replica], past: [Replica], next: Replica, sender: Replica) {
   require is_sound(sites, past), past.has(sender), next.me < sites.size
-  require sites[next.me].promised <= next.promised
+  require sites[next.me].promised <= next.promised, keeps_closed(sites[next.me], next)
+  require has_same_rounds(sites[next.me], next)
   require sites[next.me].log_ballot <= sender.log_ballot, next.log_ballot == sender.log_ballot
   require next.committed == max(sites[next.me].committed, sender.committed)
   require is_spliced(next, sites[next.me], sender)

@@ -34,7 +34,7 @@ proof fn piece_is_sound(sites: [Replica], past: [Replica], next: Replica, piece:
   }
 }
 
-// A tick is four steps in a row, any of which may do nothing.
+// A tick is five steps in a row, any of which may do nothing.
 proof fn turn_is_sound(sites: [Replica], past: [Replica], site: Site) {
   require is_sound(sites, past), site.site_count() == sites.size, has_heard_truth(site, past)
   require site.is_fair_turn(sites[site.me])
@@ -47,7 +47,8 @@ proof fn turn_is_sound(sites: [Replica], past: [Replica], site: Site) {
   spec stages = replica.stages(sites[me], site.replica)
   spec promised = stages[0]
   spec led = stages[1]
-  spec appended = stages[2]
+  spec voided = stages[2]
+  spec appended = stages[3]
   promising_is_sound(sites, past, promised)
 
   spec sites1 = sites.with_item_at(me, promised)
@@ -61,23 +62,36 @@ proof fn turn_is_sound(sites: [Replica], past: [Replica], site: Site) {
 
   spec sites2 = sites1.with_item_at(me, led)
   spec past2 = past1 + [led]
-  if appended.log == led.log {
-    promising_is_sound(sites2, past2, appended)
+  if voided.void_round != led.void_round { reports_void(past2, site, led, voided) }
+  promising_is_sound(sites2, past2, voided)
+
+  spec sites3 = sites2.with_item_at(me, voided)
+  spec past3 = past2 + [voided]
+  if appended.log == voided.log {
+    promising_is_sound(sites3, past3, appended)
   } else {
-    appending_is_sound(sites2, past2, appended)
+    appending_is_sound(sites3, past3, appended)
   }
 
-  spec sites3 = sites2.with_item_at(me, appended)
-  spec past3 = past2 + [appended]
+  spec sites4 = sites3.with_item_at(me, appended)
+  spec past4 = past3 + [appended]
   prove every at in appended.committed..site.replica.committed {
-    is_chosen(sites.size, past3, appended.log_ballot, at)
+    is_chosen(sites.size, past4, appended.log_ballot, at)
   } by {
-    reports_choose(past3, site, appended, at)
+    reports_choose(past4, site, appended, at)
   }
 
-  committing_is_sound(sites3, past3, site.replica)
-  prove sites3.with_item_at(me, site.replica) == sites.with_item_at(me, site.replica)
-  prove past3 + [site.replica] == past + stages
+  committing_is_sound(sites4, past4, site.replica)
+  prove sites4.with_item_at(me, site.replica) == sites.with_item_at(me, site.replica)
+  prove past4 + [site.replica] == past + stages
+}
+
+proof fn reports_void(past: [Replica], site: Site, leader: Replica, next: Replica) {
+  require has_heard_truth(site, past), past.has(leader), leader.me == site.me
+  require leader.is_leading(), voids_rightly(site.site_count(), past, leader)
+  require next.log_ballot == leader.log_ballot, next.void_round == leader.closed_round
+  require site.has_majority_report(report => replica.has_closed(report, leader, leader.void_round))
+  claim voids_rightly(site.site_count(), past, next)
 }
 
 proof fn reports_clear(past: [Replica], site: Site, candidate: Replica) {
@@ -91,7 +105,7 @@ proof fn reports_clear(past: [Replica], site: Site, candidate: Replica) {
 
 proof fn reports_choose(past: [Replica], site: Site, leader: Replica, at: Size) {
   require has_heard_truth(site, past), past.has(leader), leader.me == site.me
-  require leader.promised == leader.log_ballot, at < leader.log.size
+  require leader.is_leading(), at < leader.log.size
   require site.has_majority_report(report => leader.is_vote(report, at))
   claim is_chosen(site.site_count(), past, leader.log_ballot, at)
 }

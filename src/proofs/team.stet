@@ -1,7 +1,8 @@
 // Why no rival can break up a working team.
 part of cluster
 
-// The team is a majority, so no later ballot can have been granted.
+// The team is a majority, and its later promises are void, so no later ballot can have been
+// granted.
 proof fn no_later_log(cluster: Cluster, team: Team, piece: Piece) {
   require cluster.is_working(team), any sender in cluster.past { piece.is_cut_from(sender) }
   claim piece.ballot <= team.ballot
@@ -10,8 +11,11 @@ proof fn no_later_log(cluster: Cluster, team: Team, piece: Piece) {
   counts_overlap(
     range_list(0, replicas.size),
     site => is_member(team, site),
-    site => has_promised(replicas, site, piece.ballot),
+    site => has_promised(cluster.past, site, piece.ballot),
   )
+  if cluster.past.first_where(sender => piece.is_cut_from(sender)) is some(sender) {
+    void_never_leads(replicas, cluster.past, cluster.sites[team.leader].replica, sender)
+  }
 }
 
 // Promises only rise, so none that was heard is above the one that its site holds now.
@@ -53,9 +57,11 @@ proof fn team_goes_on(before: Cluster, after: Cluster, team: Team, me: SiteId, p
   require after.sent == before.sent + packets,
     every packet in packets { after.sites[me].may_send(packet) }
   require if team.members.has(me) {
-    after.sites[me].advert.follows(team.leader) and after.sites[me].replica.promised == team.ballot
+    after.sites[me].advert.follows(team.leader)
+      and after.sites[me].replica.promised == before.sites[me].replica.promised
   }
 
   require after.sites[team.leader].replica.is_leading()
+  require before.sites[me].replica.void_round <= after.sites[me].replica.void_round
   claim after.is_working(team)
 }
