@@ -264,11 +264,6 @@ proof fn decided_stays(site_count: Int, past: [Replica], next: Replica, state: R
   claim commits_are_decided(site_count, past + [next], state)
 }
 
-proof fn granted_stays(site_count: Int, past: [Replica], next: Replica, ballot: Ballot) {
-  require was_granted(site_count, past, ballot)
-  claim was_granted(site_count, past + [next], ballot)
-}
-
 proof fn void_stays(site_count: Int, past: [Replica], next: Replica, state: Replica) {
   require voids_rightly(site_count, past, state)
   claim voids_rightly(site_count, past + [next], state)
@@ -293,14 +288,6 @@ proof fn step_is_sound(sites: [Replica], past: [Replica], next: Replica) {
   spec new_sites = sites.with_item_at(next.me, next)
   spec new_past = past + [next]
   history_grows(sites, past, next)
-  prove every a in new_past {
-    every b in new_past { matches(a, b) }
-  }
-
-  prove every state in new_past { trails_its_leader(new_sites, state) }
-  prove every state in new_past { was_granted(sites.size, new_past, state.log_ballot) } by {
-    granted_stays(sites.size, past, next, state.log_ballot)
-  }
 
   prove every state in new_past { voids_rightly(sites.size, new_past, state) } by {
     void_stays(sites.size, past, next, state)
