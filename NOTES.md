@@ -1,7 +1,9 @@
 # Notes
 
 ## Open questions
-None.
+- **How long has a link "only just come back", in rules 3 and 14?** The ticket gives no figure. It's
+  5 ticks, or about 12 for a voter that comes back with a promise to a failed candidate. Until a
+  majority has ruled that candidate out, counting the vote could lose a committed load.
 
 ## Settled questions
 SPEC.md is a short brief. The owner has confirmed each of these readings.
@@ -15,10 +17,11 @@ SPEC.md is a short brief. The owner has confirmed each of these readings.
   without one. Here nobody may, since two such sites could otherwise take turns forever.
 - **Is a leader "unseated" if it steps down by itself, though it has a majority?** Not in the sense
   of rule 3. A voter counts toward a working leader as soon as their link is back, before they've
-  heard each other over it. For 2 ticks, either may still give up for the earlier silence. If the
-  leader needs that voter, it steps down. That can happen just after a stall ends, or to a leader
-  that has long been working, with no stall before it. No timeout avoids that. To close it,
-  "working" would have to mean that they've heard each other, and stalls would be reported as longer.
+  heard each other over it. For 2 ticks, either may still give up for the earlier silence, and the
+  voter's word of that can take 3 more. So a leader that needs that voter can step down up to 5
+  ticks after the link is back. That can happen just after a stall ends, or to a leader that has
+  long been working, with no stall before it. No timeout avoids that. To close it, "working" would
+  have to mean that they've heard each other, and stalls would be reported as longer.
 - **Must a winner adopt loads that a later winner has already committed?** No, since it may not have
   heard of that winner. Rule 2 covers the loads committed under its own ballot or an earlier one.
   Whatever it adds after it has been overtaken, its own ballot can't commit.
@@ -50,15 +53,17 @@ SPEC.md is a short brief. The owner has confirmed each of these readings.
 12. Neither a tally nor the traveling log causes an election or a stall.
 13. A site on standby still counts toward a majority, votes, and passes on loads and the log. Its
     own loads are committed and its tallies answered, like anyone's.
-14. Neither `standby` nor `ready` ever unseats or stalls a working leader.
+14. Neither `standby` nor `ready` ever unseats or stalls a working leader. The only exception is
+    rule 3's, for a leader that needs a voter whose link has only just come back.
 15. Standby delays an election only for a limited time, however links flicker. README.md gives the
     limit.
 16. Once every link has worked for 40 ticks under one working leader, no cut that leaves it a
     majority causes a stall, whatever elections came before.
 
 ## Other rules
-- A site counts a neighbor as gone after more than 5 ticks without a new beacon. So a short outage
-  is a stall but needs no election, and a leader that's cut off steps down a few ticks late.
+- A site counts a neighbor as gone after more than 5 ticks without a new beacon. So a leader that's
+  cut off steps down a few ticks late. Delays count toward that silence, so even an outage of one
+  tick can cost an election.
 - A site goes by whom it has heard in that time, and the report goes by the links as they are. So
   over flickering links, a site may be elected and commit loads during a stall, even one in which
   no site can reach a majority.
@@ -67,8 +72,12 @@ SPEC.md is a short brief. The owner has confirmed each of these readings.
   win. So may a later site on standby, if no ready site can.
 - A site on standby takes office only after a majority has gone on nominating it for 9 more ticks,
   in which it has heard of no ready site with a majority. That's long enough for one to be heard, so
-  it can't win just by being quicker. A stall that it ends is that much longer. The only site of a
-  mine doesn't wait, and nor does one that has given way for as long as it may.
+  it can't win just by being quicker. The only site of a mine doesn't wait, and nor does one that
+  has given way for as long as it may. That one has a ready site's place in the order, so after
+  flickering links it can beat a ready site that's listed later. A tick of being ready starts its
+  count over.
+- That wait can use up a short spell of good links, and every one of a series, so that nothing is
+  committed.
 - Loads from one site are committed in the order they were entered. Two loads with the same label
   are two loads.
 - A site that follows a leader gets the log from that leader. Any other gets it from its neighbors,
@@ -92,5 +101,5 @@ SPEC.md is a short brief. The owner has confirmed each of these readings.
 - A site's name is one word that has no `-` or `,` and doesn't start with `#`. A comment needs a
   line of its own. A `#` or a `,` in a label is part of the label.
 - Spaces and tabs in a label are collapsed to one space.
-- A plan's lines end in LF or CR LF. A line with any other control character inside it, apart from
-  a tab, is refused, even if it's a comment. So is one with a mark that changes the text's direction.
+- A plan's lines end in LF or CR LF. A line with any other control character inside it, apart from a
+  tab, is refused, even if it's a comment. So is one with a mark that changes the text's direction.

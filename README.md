@@ -25,7 +25,8 @@ A plan comes from the named file, or from standard input:
     printf 'sites pit yard port\n20 cut pit-port\n25 load port train 7\n' | tmp/main --seed 3
 
 Its first line lists the sites. Each later line has a tick, no earlier than the last, and an action.
-Blank lines and lines that start with `#` are skipped. Every link works at first.
+Blank lines and lines that start with `#` are skipped. Every link works at first. Names are
+separated by spaces, and can't contain `-` or `,`.
 
 | Action | Meaning |
 |-|-|
@@ -56,8 +57,24 @@ them is elected, after 9 more ticks of waiting for a ready one.
 
 **A site on standby gives way for at most 30 ticks while nobody is elected, and then stands as if it
 were ready.** It counts the ticks in which it hears a majority, and no site that holds office or
-follows a leader. The count starts over after 15 ticks in a row that don't count. So over steady links
-a ready site still wins, even after a long blackout, or a long time under a distant leader.
+follows a leader. The count starts over after 15 ticks in a row that don't count. So over steady
+links a ready site still wins, even after a long blackout, or a long time under a distant leader.
+
+## Limits
+Once every link has worked for 40 ticks under one working leader, no cut that leaves it a majority
+causes a stall. But links that have only just changed can cost more than you might expect:
+
+- **A leader that needs a voter whose link has only just come back can step down,** up to 5 ticks
+  after it did, even with every link working. A `standby` or `ready` can be what tips it. Neither
+  unseats or stalls a working leader that needs no such voter.
+- **A voter that has promised a failed candidate takes up to about 12 ticks to get its vote back,**
+  from when it's linked to a working leader. A leader that needs it sooner stalls, and leads again
+  in a new round.
+- **Even an outage of one tick can cost an election.** If the leader needs that link, one tick does
+  so on about 3% of seeds, two on 43% and three on 94%.
+- **The wait on standby can use up a short spell of good links.** In 100 spells of 18 ticks, 12
+  apart, in which only a site on standby could reach a majority, nothing was committed. With that
+  site ready, all 100 loads were.
 
 Every tick is simulated: four sites run up to a million ticks a second, and 100 sites 100 to 400.
 With 200 sites, even an empty plan can take a minute. A backlog of loads is sent whole, each tick,
@@ -104,23 +121,26 @@ The numbers are the rules in NOTES.md.
 - **Nothing disturbs a leader that stays in touch with the same majority of voters:** no rival,
   tally or traveling log, and neither `standby` nor `ready` (part of 3, 12 and 14). It stays in
   office and in its round, and keeps those votes, until it or one of them stops hearing the other.
-  This holds once each voter has promised its ballot, the leader has heard each follow it, and each
-  has heard it in office, with no newer beacon on its way that says otherwise.
+  This holds once each voter has promised its ballot or a void one, the leader has heard each follow
+  it, and each has heard it in office, with no newer beacon on its way that says otherwise.
 - **A site stays on standby, or ready, until that's changed at the site itself.**
 
 A leader that comes to need a different voter isn't covered, even if the report calls it working.
-It can stall or step down, and a `standby` or `ready` can be the reason (see REVIEWS.md).
+It can stall or step down (see Limits).
 
 For each of a site's decisions in the election, given what it has heard lately (src/election.stet):
 
 - It takes office only on a majority of nominations, and keeps it exactly while a majority
   nominates or follows it.
 - It follows only a site that it hears in office, and stays with that site while it does.
-- If it hears nobody else in office, a majority of nominations does put a ready site in office.
-- On standby, it never takes office while it hears a ready site say that it can reach a majority.
-  Nor does it before it has waited, unless it's the mine's only site.
-- If it follows nobody, it nominates the first ready site that says it can reach a majority, or else
-  the first on standby that says so.
+- On standby, it *gives way* until its count reaches 30. Each tick in which it hears a majority, and
+  of no leader, adds one, and only 15 others in a row set it back (part of 15).
+- If it hears nobody else in office, a majority of nominations does put it in office, unless it
+  gives way.
+- While it gives way, it never takes office if it hears a site that doesn't give way say that it can
+  reach a majority. Nor does it before it has waited, unless it's the mine's only site.
+- If it follows nobody, it nominates the first site that says it can reach a majority, with those
+  that give way coming last.
 
 For the mine (src/mine.stet):
 
@@ -150,13 +170,17 @@ None of those makes an exception for a site on standby (part of 13).
   every packet as slow as it can be, and on one mine of 151.
 - **That a leader and its voters don't go silent while their links work.** With that, a leader is
   never disturbed while it keeps its links to a majority of voters that it has heard over steady
-  links. If it needs a voter that's new, or whose link has only just come back, it's safe only once
-  they've lasted 2 more ticks, however long it has led (see NOTES.md). This is tried on up to seven
-  sites, for a leader that has long been settled and for one that has only just begun.
+  links. For a voter that's new, or whose link has only just come back, see Limits. This is tried on
+  up to seven sites, for a leader that has long been settled and for one that has only just begun.
+- **That a leader wins back every vote in time,** so that after 40 ticks no cut that leaves it a
+  majority causes a stall or delays a commit (16). This is tried on up to seven sites, after runs of
+  failed elections.
+- **That an election does follow once a site on standby stops giving way** (15). This is tried on up
+  to seven sites, whose links flicker in random rhythms.
 - That a tally or the traveling log causes no election or stall at other times (12), and that a
   tally isn't answered without a leader and a majority after it's asked.
 - **That a site on standby wins no election that a ready site could,** if the links and the standbys
-  stay as they are while it runs. This is tried on up to seven sites.
+  stay as they are from its start. This is tried on up to seven sites.
 - That under a settled leader, `standby` and `ready` change nothing that happens, nor when, as long
   as the links stay as they are (13, 14).
 - That a site hands the election the adverts that it has lately heard, and sends what its neighbors

@@ -109,7 +109,7 @@ test "a stall lasts while no site has a majority, and its loads wait" (seed: Int
   expect mine.labels() == "a"
 }
 
-test "a short blackout is a stall, but needs no election" (seed: Int) {
+test "a short blackout is a stall, which ends as soon as the links are back" (seed: Int) {
   var mine = led_by_first(3, [1, 2], seed)
   mine.change_links(:only([]))
   expect mine.step() == [:stalled(:no_majority)]
@@ -142,6 +142,16 @@ test "a site that returns with a higher promise causes no stall, even once it's 
   mine.change_links(:cut([(0, 1)]))
   mine.enter_load(0, "a")
   expect mine.settle() is [:committed(0, 0, _)]
+}
+
+test "such a site can vote within four delays of its return" (seed: Int) {
+  var mine = led_by_first(3, [1], seed)
+  mine.strand_promise()
+  mine.change_links(:join([(0, 2)]))
+  expect mine.run(4 * network.max_delay + 1).is_empty()
+
+  mine.change_links(:only([(0, 2)]))
+  expect mine.settle().is_empty()
 }
 
 test "a leader that needs such a site as soon as it returns has to take a new round" (seed: Int) {

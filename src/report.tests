@@ -92,3 +92,45 @@ test "a run that hasn't settled at its usual end goes on until it has" (seed: In
   run_until_settled(edit world, parsed.names, _ => {})
   expect world.sites().all(site => site.replica.committed == 1)
 }
+
+// The tests from here on keep README.md's limits true.
+fn ticks_of(words: Str, text: Str, seed: Int) -> List<Int> {
+  var ticks = List<Int>()
+  play(plan.parse(text), seed, false, line => {
+    if line.contains(words) and line.words().first()?.to_int() is some(tick) { ticks.push(tick) }
+  })
+
+  ticks
+}
+
+test "'ready' can unseat a leader that needs a voter whose link has only just come back" {
+  start = "sites pit yard port\n0 standby pit\n7 cut pit-yard\n"
+  end = "9 join pit-yard\n11 cut yard-port"
+  expect ticks_of("yard steps down", start + "8 ready pit\n" + end, 60) == [13]
+  expect ticks_of("yard steps down", start + end, 60).is_empty()
+}
+
+test "a leader can step down as late as 5 ticks after the link that it needs has come back" {
+  healed = "sites pit yard port\n30 cut pit-yard\n33 cut pit-port\n35 heal"
+  expect ticks_of("pit steps down", healed, 147) == [39]
+
+  traded = "sites pit yard port\n30 cut pit-yard\n32 join pit-yard\n33 cut pit-port"
+  var ticks = List<Int>()
+  for seed in 0..500 { ticks.append(ticks_of("pit steps down", traded, seed)) }
+  expect ticks.max() == 37
+}
+
+test "an outage of one tick can cost an election" {
+  text = "sites pit yard port\n0 only pit-yard\n50 cut pit-yard\n51 join pit-yard"
+  expect ticks_of("is elected", text, 1).size == 1 and ticks_of("is elected", text, 19).size == 2
+}
+
+test "the wait on standby can use up every short spell of good links" {
+  var spells = ""
+  for tick in 0..3000 by 30 {
+    spells.add("{tick} only pit-yard pit-port\n{tick} load pit ore\n{tick + 18} only\n")
+  }
+
+  expect ticks_of("commits", "sites pit yard port dam\n{spells}", 1).size == 100
+  expect ticks_of("commits", "sites pit yard port dam\n0 standby pit\n{spells}", 1).is_empty()
+}
