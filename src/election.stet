@@ -36,7 +36,12 @@ pub data Advert {
   stance: Stance = :undecided,
 }
 
-pub fn Advert.gives_way(self) -> Bool { @is_on_standby and @deferral.ticks < standby_limit }
+pub fn Advert.gives_way(self) -> Bool {
+  // A ready site never does. One on standby does at first, and not for more than 30 ticks.
+  claim if not @is_on_standby or @deferral.ticks >= 30 { not result } else { result }
+
+  @is_on_standby and @deferral.ticks < standby_limit
+}
 
 pub fn Advert.follows(self, site: Int) -> Bool { @stance is :follows(leader) and leader == site }
 

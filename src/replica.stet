@@ -97,6 +97,8 @@ fn Status.last_round(self) -> Size { max(@promised.round, @closed_round) }
 
 // Whether a site with this promise may still vote under this one's ballot.
 pub fn Replica.leaves_free(self, promised: Ballot) -> Bool {
+  claim if promised <= @promised { result }
+
   promised <= @promised or promised.round <= @void_round
 }
 
