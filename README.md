@@ -117,9 +117,9 @@ The numbers are the rules in NOTES.md.
   and with none skipped. They include all that the mine had listed as committed when it was
   asked (8).
 - **Of its own site's loads, it counts just those entered before it** (9).
-- **A site answers only its own tallies,** once at most and in the order asked (11).
+- **A site answers only its own tallies,** once at most and in the order asked (10).
 - **Nothing disturbs a leader that stays in touch with the same majority of voters:** no rival,
-  tally or traveling log, and neither `standby` nor `ready` (part of 3, 12 and 14). It stays in
+  tally or traveling log, and neither `standby` nor `ready` (part of 3). It stays in
   office and in its round, and keeps those votes, until it or one of them stops hearing the other.
   This holds once each voter has promised its ballot or a void one, the leader has heard each follow
   it, and each has heard it in office, with no newer beacon on its way that says otherwise.
@@ -134,7 +134,7 @@ For each of a site's decisions in the election, given what it has heard lately (
   nominates or follows it.
 - It follows only a site that it hears in office, and stays with that site while it does.
 - On standby, it *gives way* until its count reaches 30. Each tick in which it hears a majority, and
-  of no leader, adds one, and only 15 others in a row set it back (part of 15).
+  of no leader, adds one, and only 15 others in a row set it back (part of 12).
 - If it hears nobody else in office, a majority of nominations does put it in office, unless it
   gives way.
 - While it gives way, it never takes office if it hears a site that doesn't give way say that it can
@@ -158,11 +158,11 @@ It's proved that no summary is printed without that check, and that in a mine th
 
 - If some site can reach a majority, then exactly one site holds office. It can reach a majority,
   and it leads (1).
-- Every load whose site has a path to that leader is committed (6), and every such tally is
-  answered (10).
+- Every load whose site has a path to that leader is committed, and every such tally is
+  answered (6).
 - Any two sites with a path between them know of the same committed loads (7).
 
-None of those makes an exception for a site on standby (part of 13).
+None of those makes an exception for a site on standby (part of 11).
 
 ## What's only tested
 - **That the mine does settle, and in time.** This is tried under random link changes on up to 16
@@ -173,16 +173,16 @@ None of those makes an exception for a site on standby (part of 13).
   links. For a voter that's new, or whose link has only just come back, see Limits. This is tried on
   up to seven sites, for a leader that has long been settled and for one that has only just begun.
 - **That a leader wins back every vote in time,** so that after 40 ticks no cut that leaves it a
-  majority causes a stall or delays a commit (16). This is tried on up to seven sites, after runs of
+  majority causes a stall or delays a commit (3). This is tried on up to seven sites, after runs of
   failed elections.
-- **That an election does follow once a site on standby stops giving way** (15). This is tried on up
+- **That an election does follow once a site on standby stops giving way** (12). This is tried on up
   to seven sites, whose links flicker in random rhythms.
-- That a tally or the traveling log causes no election or stall at other times (12), and that a
+- That a tally or the traveling log causes no election or stall at other times (3), and that a
   tally isn't answered without a leader and a majority after it's asked.
 - **That a site on standby wins no election that a ready site could,** if the links and the standbys
   stay as they are from its start. This is tried on up to seven sites.
 - That under a settled leader, `standby` and `ready` change nothing that happens, nor when, as long
-  as the links stay as they are (13, 14).
+  as the links stay as they are (3, 11).
 - That a site hands the election the adverts that it has lately heard, and sends what its neighbors
   lack.
 - The network's delays and cuts, the reading and playing of plans, and the report: which events,

@@ -90,7 +90,7 @@ fn Trial.sites_with_path_to(self, target: Size) -> Set<Size> {
   found
 }
 
-// Runs some ticks. After each, it checks rules 2, 4, 5, 8, 9 and 11, and what's reported of
+// Runs some ticks. After each, it checks rules 2, 4, 5, 8, 9 and 10, and what's reported of
 // elections, fetches and stalls.
 fn Trial.run(edit self, ticks: Int) -> List<Event> {
   var events = List<Event>()
@@ -209,7 +209,7 @@ fn Trial.churn(
   events
 }
 
-// Leaves the links alone, and checks rules 1, 6, 7 and 10. Returns the leader.
+// Leaves the links alone, and checks rules 1, 6 and 7. Returns the leader.
 fn Trial.settle(edit self) -> Size? {
   _ = @run(mine.settling_ticks(@site_count))
   for _ in 0..mine.spreading_ticks(@site_count) {
@@ -344,7 +344,7 @@ fn Trial.spoil_elections(edit self, edit rng: Rng) {
   }
 }
 
-// Rule 16. It's also tried with one site absent, which may be the failed candidate.
+// Rule 3. It's also tried with one site absent, which may be the failed candidate.
 test "after 40 steady ticks, no cut that leaves the leader a majority is felt, whatever came before" (
   seed: Int,
 ) {
@@ -493,7 +493,7 @@ fn Trial.elects_within(edit self, ticks: Int, rhythm: [Spell]) -> Bool {
   false
 }
 
-// Rule 15. If it were ready, site 0 would be elected in the first 15 ticks.
+// Rule 12. If it were ready, site 0 would be elected in the first 15 ticks.
 test "standby delays an election only for a limited time, however the links flicker" (seed: Int) {
   set_time_limit(120s)
   var rng = random.stream(seed, 1)
@@ -534,7 +534,7 @@ test "after a long blackout a ready site wins, however long one on standby gave 
   expect trial.settle() is some(1 | 2)
 }
 
-// Rules 13 and 14. The hub needs every vote, and each site in the chain has to pass things on.
+// Rules 3 and 11. The hub needs every vote, and each site in the chain has to pass things on.
 test "under a working leader, standby changes nothing that happens, nor when" (
   site_count: SiteCount,
   seed: Int,

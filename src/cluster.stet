@@ -53,9 +53,8 @@ pub type Cluster {
     every me, site in old @sites { @sites[me].advert.is_on_standby == site.advert.is_on_standby }
   }
 
-  // Rules 3 and 14. No packet breaks up a working team, whoever sent it, and no change of standby.
-  // Nor does any site's tick, unless that site is in the team and has lost touch with it (see
-  // `tick`).
+  // Rule 3. No packet breaks up a working team, whoever sent it, and no change of standby. Nor does
+  // any site's tick, unless that site is in the team and has lost touch with it (see `tick`).
   claim every method except [tick] {
     every team: Team {
       if (old self).is_working(team) { @is_working(team) }
@@ -190,7 +189,7 @@ pub proof fn answer_counts_earlier_loads(cluster: Cluster, site: Site, answer: A
   }
 }
 
-// Rule 11. A site answers no tally twice, and none before one that it asked earlier.
+// Rule 10. A site answers no tally twice, and none before one that it asked earlier.
 pub proof fn answers_are_in_order(cluster: Cluster, me: SiteId) {
   require me < cluster.sites.size
   claim cluster.sites[me].reader.has_answered_in_order()

@@ -92,7 +92,7 @@ pub fn next_advert(me: SiteId, heard: [Advert?]) -> Advert {
   // No election puts a site on standby, or takes it off.
   claim heard[me] is some(own) and result.is_on_standby == own.is_on_standby
 
-  // Rule 15. Each tick in which a site on standby hears a majority, and of no leader, takes it one
+  // Rule 12. Each tick in which a site on standby hears a majority, and of no leader, takes it one
   // nearer its limit. No other tick does, and only a long run of them sets it back.
   spec hears_of_leader = any slot in heard { slot is some(advert) and advert.stance is :follows(_) }
   claim if heard[me] is some(own) and own.is_on_standby {

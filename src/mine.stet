@@ -197,7 +197,7 @@ pub fn Mine.is_settled(self) -> Bool {
     }
   }
 
-  // Rule 10. Every tally whose site has a path to the leader is answered.
+  // Rule 6 again. Every tally whose site has a path to the leader is answered.
   claim every path: List<SiteId> {
     if result and @network.is_path(path) and @sites()[path[path.size - 1]].holds_office() {
       every entry in @cluster.entered {
