@@ -88,3 +88,17 @@ test "the loads that wait are listed as they were entered, even with the same la
 
     """)
 }
+
+test "a label keeps its '#' and its commas, in a plan with tabs, comments and CR LF" {
+  input = "# Night shift\r\n\r\nsites\tpit  yard port\r\n0 only\r\n  # The storm goes on.\r\n"
+    + "5 load port train   #7,\t8200 t\r\n5 load pit train 8\r\n6 load port train #7, 8200 t"
+
+  expect summary_of(input) == """
+    leader: none since tick 0, no site can reach a majority
+    committed: 0 loads (known at pit 0, yard 0, port 0)
+    waiting at port: train #7, 8200 t
+    waiting at pit: train 8
+    waiting at port: train #7, 8200 t
+
+    """
+}

@@ -4,6 +4,72 @@ import ../main { report_of, summary_of }
 
 with scenarios
 
+test "a winner with a stale log fetches the best one before it leads" {
+  input = """
+    sites pit crusher yard port
+    0 only pit-crusher pit-yard
+    50 load pit train 101, 8200 t
+    55 only port-crusher port-yard
+    60 load port train 102, 7900 t
+    """
+
+  expect report_of(input) == """
+        0  > only pit-crusher pit-yard
+        0  stall: no working leader yet
+        7  pit is elected, with 0 loads in its log
+       12  pit leads, in round 1
+       12  stall ends after 12 ticks
+       50  > load pit train 101, 8200 t
+       54  pit commits #1 from pit: train 101, 8200 t
+       55  > only port-crusher port-yard
+       55  stall: no working leader yet
+       59  pit steps down
+       60  > load port train 102, 7900 t
+       62  port is elected, with 0 loads in its log
+       68  port fetches the log from crusher, and now has 1 load
+       68  port leads, in round 2
+       68  stall ends after 13 ticks
+       71  port commits #2 from port: train 102, 7900 t
+
+    leader: port
+    committed: 2 loads (known at pit 1, crusher 2, yard 2, port 2)
+
+    """
+}
+
+test "of two sites, neither leads alone, and one stall lasts until the next election ends" {
+  input = """
+    sites pit yard
+    0 load yard train 1
+    40 cut pit-yard
+    45 load yard train 2
+    80 heal
+    """
+
+  expect report_of(input, seed: 3) == """
+        0  > load yard train 1
+        0  stall: no working leader yet
+        7  pit is elected, with 0 loads in its log
+       13  pit leads, in round 1
+       13  stall ends after 13 ticks
+       18  pit commits #1 from yard: train 1
+       40  > cut pit-yard
+       40  stall: no site can reach a majority
+       43  pit steps down
+       45  > load yard train 2
+       80  > heal
+       80  stall: no working leader yet
+       87  pit is elected, with 1 load in its log
+       91  pit leads, in round 2
+       91  stall ends after 51 ticks
+       94  pit commits #2 from yard: train 2
+
+    leader: pit
+    committed: 2 loads (known at pit 2, yard 2)
+
+    """
+}
+
 test "a log that reaches a winner from a rival with a later ballot is reported as a fetch" {
   input = "sites pit yard port\n0 load yard train 1\n8 only\n50 join pit-port"
   output = report_of(input, seed: 850)

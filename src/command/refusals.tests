@@ -11,8 +11,26 @@ fn refusal(message: Str) -> CommandResult {
 
 test "a bad plan is refused before anything runs" {
   expect run("", "sites a b\n1 heal\n2 cut a-c") == refusal("line 3: there's no site named 'c'")
-  expect run("missing") == refusal("\"missing\": no such file or folder")
+}
+
+test "a file that's missing, or isn't text, is refused" {
+  expect run("missing.plan") == refusal("\"missing.plan\": no such file or folder")
   expect run("binary", files: [("binary", [u8(0xff)])]) == refusal("the plan isn't UTF-8")
+}
+
+test "a tick can't be earlier than the one above it" {
+  expect run("", "sites pit yard port\n20 cut pit-yard\n19 heal\n")
+    == refusal("line 3: this tick is earlier than the one above it")
+}
+
+test "a link can't join a site to itself" {
+  expect run("", "sites pit yard port\n20 cut pit-pit\n")
+    == refusal("line 2: expected a link between two sites, as in pit-port, but found 'pit-pit'")
+}
+
+test "a site's name can't have a dash, which would make it look like a link" {
+  expect run("", "sites pit rail-yard port\n")
+    == refusal("line 1: a site's name can't contain '-', but 'rail-yard' does")
 }
 
 test "a remark after the list of sites isn't taken for more sites" {

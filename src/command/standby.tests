@@ -112,6 +112,22 @@ test "a leader that's put on standby carries on" {
     """
 }
 
+test "a site on standby leads if no ready site can, and stays once one could" {
+  input = """
+    sites pit yard port dam
+    0 standby pit
+    0 only pit-yard pit-port
+    10 load dam train 1
+    100 heal
+    """
+
+  expect summary_of(input) == """
+    leader: pit
+    committed: 1 load (known at pit 1, yard 1, port 1, dam 1)
+
+    """
+}
+
 test "a site on standby passes on loads and the log, and calls no election once it's ready" {
   input = """
     sites pit crusher yard port dam
