@@ -6,6 +6,7 @@ import ./entries
 import ./mine { Event, Mine, Stall, StallReason }
 import ./network { Link }
 import ./replica { Ballot, Version }
+import ./settled
 import ./tallies { Answer }
 
 type SiteCount = Int where 1 <= it <= 7
@@ -211,13 +212,13 @@ fn Trial.churn(
 
 // Leaves the links alone, and checks rules 1, 6 and 7. Returns the leader.
 fn Trial.settle(edit self) -> Size? {
-  _ = @run(mine.settling_ticks(@site_count))
-  for _ in 0..mine.spreading_ticks(@site_count) {
-    if @mine.is_settled() { break }
+  _ = @run(settled.settling_ticks(@site_count))
+  for _ in 0..settled.spreading_ticks(@site_count) {
+    if settled.is_settled(@mine) { break }
     expect @run(1).all(event => event is :answered(_))
   }
 
-  expect @mine.is_settled()
+  expect settled.is_settled(@mine)
   known = @mine.sites().map(site => site.replica.committed)
   expect @links.all(((a, b)) => known[a] == known[b])
   expect @run(20).is_empty()
@@ -457,7 +458,7 @@ test "a site on standby wins no election that a ready site could, however the pa
       trial.has_majority(site.me) and not trial.on_standby.has(site.me)
     })
 
-    for event in trial.run(mine.settling_ticks(site_count)) {
+    for event in trial.run(settled.settling_ticks(site_count)) {
       if event is :elected(site, _) and can_ready_site_win { expect not trial.on_standby.has(site) }
     }
   }

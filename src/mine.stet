@@ -7,7 +7,6 @@ import ./entries { Entry, Load, Tally }
 import ./network { LinkChange, Network }
 import ./quorum { SiteId, is_majority }
 import ./replica { Replica }
-import ./settled { Known }
 import ./site { Packet, Site }
 import ./tallies { Answer }
 
@@ -32,7 +31,7 @@ pub type Mine {
   pub readonly committed: List<Entry> = [],
   pub readonly committed_load_count: Size = 0,
   pub readonly stall: Stall? = none,
-  network: Network,
+  pub readonly network: Network,
 }
   claim @network.site_count == @cluster.sites.size
 
@@ -56,15 +55,6 @@ pub fn Mine.new(site_count: Size, seed: Int) -> Mine {
 }
 
 pub fn Mine.sites(self) -> [Site] { @cluster.sites }
-
-// How long after the last change the commits should be over. That allows for a few elections in a
-// row, and for an entry that has to pass through every site.
-pub fn settling_ticks(site_count: Size) -> Int { 60 + network.max_delay * site_count }
-
-// How much longer the commits may take to reach every site. To cross one link they can need three
-// packets: a beacon, a better log in return, and then the commits. Neither time is proved, so each
-// run checks that the mine has settled.
-pub fn spreading_ticks(site_count: Size) -> Int { 3 * network.max_delay * site_count }
 
 pub fn Mine.change_links(edit self, change: LinkChange) { @network.change(change) }
 
@@ -168,68 +158,6 @@ pub fn Mine.working_leader(self) -> SiteId? {
   @sites().find_where(leader => {
     leader.is_leading() and is_majority(@count_supporters(leader), @sites().size)
   })
-}
-
-// Whether nothing is left to happen: the election is over, the entries and the commits have spread,
-// and any winner is working and has committed all that it knows of.
-pub fn Mine.is_settled(self) -> Bool {
-  // Rule 1. If some site can reach a majority, then such a site leads, and no other holds office.
-  claim if result and any site in @sites() { @network.has_majority(site.me) } {
-    any leader in @sites() {
-      leader.is_leading()
-        and @network.has_majority(leader.me)
-        and every other in @sites() { other.me == leader.me or not other.holds_office() }
-    }
-  }
-
-  // Rule 6. Every entry whose site has a path to the leader is committed.
-  claim every path: List<SiteId> {
-    if result and @network.is_path(path) and @sites()[path[path.size - 1]].holds_office() {
-      every entry in @cluster.entered { entry.origin != path[0] or @committed.has(entry) }
-    }
-  }
-
-  // Rule 7. Any two sites with a path between them know of the same committed entries.
-  claim every path: List<SiteId> {
-    if result and @network.is_path(path) {
-      @sites()[path[0]].replica.committed_entries()
-        == @sites()[path[path.size - 1]].replica.committed_entries()
-    }
-  }
-
-  // Rule 6 again. Every tally whose site has a path to the leader is answered.
-  claim every path: List<SiteId> {
-    if result and @network.is_path(path) and @sites()[path[path.size - 1]].holds_office() {
-      every entry in @cluster.entered {
-        if entry.origin == path[0] and entry.tally() is some(tally) {
-          @sites()[path[0]].reader.has_answered(tally)
-        }
-      }
-    }
-  }
-
-  proof as_many_are_the_same(@cluster)
-  proof committed_tallies_are_answered(self)
-  known = @sites().map(site => {
-    Known { heard_of: site.inbox.counts(), committed: site.replica.committed }
-  })
-
-  if not settled.is_election_over(@sites().map(site => site.advert), @network) { return false }
-  if not settled.has_news_spread(known, @network) { return false }
-
-  leader = @sites().find_where(site => site.holds_office()) else return true
-  proof committed_is_in_order(self)
-  prove every entry in @cluster.entered {
-    @committed.has(entry) == (entry.number < entries.count_from(entry.origin, @committed))
-  } by {
-    entries.count_says_which(@committed, @cluster.entered, entry)
-  }
-
-  // The counts needn't be equal, since an entry can reach a log and never reach that site's inbox.
-  committed = entries.count_by_origin(@committed, known.size)
-  @working_leader() == leader
-    and (every origin, count in known[leader].heard_of { count <= committed[origin] })
-    and known[leader].committed == @committed.size
 }
 
 fn Mine.count_supporters(self, leader: Site) -> Int {

@@ -1,24 +1,29 @@
 import ./election { Advert }
 import ./replica { Ballot, Piece, Status }
+import ./settled
 import ./site { Beacon }
 
-fn Mine.run(edit self, ticks: Int) -> List<Event> {
+pub fn run(edit mine: Mine, ticks: Int) -> List<Event> {
   var events = List<Event>()
-  for _ in 0..ticks { events.append(@step()) }
+  for _ in 0..ticks { events.append(mine.step()) }
   events
 }
 
-fn Mine.settle(edit self) -> List<Event> { @run(settling_ticks(@sites().size)) }
+pub fn settle(edit mine: Mine) -> List<Event> {
+  run(edit mine, settled.settling_ticks(mine.sites().size))
+}
+
+pub fn commits_known(mine: Mine) -> List<Size> { mine.sites().map(site => site.replica.committed) }
 
 fn Mine.labels(self) -> Text {
   entries.loads_in(@committed).map(load => load.label).join(" ")
 }
 
 // A mine whose site 0 leads, and is linked to just the sites that are listed.
-fn led_by_first(site_count: Size, followers: [SiteId], seed: Int) -> Mine {
+pub fn led_by_first(site_count: Size, followers: [SiteId], seed: Int) -> Mine {
   var mine = Mine(site_count, seed)
   mine.change_links(:only(followers.map(follower => (0, follower))))
-  _ = mine.settle()
+  _ = settle(edit mine)
   expect mine.working_leader() == 0
   mine
 }
@@ -27,7 +32,7 @@ test "a leader that keeps one link but loses its majority gives way to the hub" 
   var mine = led_by_first(5, [1, 2, 3, 4], seed)
   mine.change_links(:only([(2, 0), (2, 1), (2, 3), (2, 4)]))
   mine.enter_load(0, "a")
-  events = mine.settle()
+  events = settle(edit mine)
   expect events.first() == :stalled(:electing) and events.has(:resigned(0))
   expect mine.working_leader() == 2 and mine.labels() == "a"
 }
@@ -40,7 +45,7 @@ test "a stale hub is elected, fetches, leads and only then commits" (seed: Int) 
   while mine.committed.is_empty() { _ = mine.step() }
   mine.change_links(:only([(3, 1), (3, 2)]))
   mine.enter_load(3, "new")
-  match mine.settle() {
+  match settle(edit mine) {
     [
       :stalled(:electing),
       :resigned(0),
@@ -54,24 +59,22 @@ test "a stale hub is elected, fetches, leads and only then commits" (seed: Int) 
   }
 }
 
-fn Mine.known(self) -> List<Size> { @sites().map(site => site.replica.committed) }
-
 test "a site that's far from the leader learns that its load was committed" (seed: Int) {
   var mine = led_by_first(6, [1, 2, 3], seed)
   mine.change_links(:join([(3, 4), (4, 5)]))
   mine.enter_load(5, "a")
-  expect mine.settle() is [:committed(0, 0, _)]
-  expect mine.known() == [1, 1, 1, 1, 1, 1]
+  expect settle(edit mine) is [:committed(0, 0, _)]
+  expect commits_known(mine) == [1, 1, 1, 1, 1, 1]
 }
 
 test "committed loads travel in a stall" (seed: Int) {
   var mine = led_by_first(6, [1, 2, 3], seed)
   mine.enter_load(0, "a")
-  _ = mine.settle()
+  _ = settle(edit mine)
 
   mine.change_links(:only([(3, 4), (4, 5)]))
-  expect mine.settle() == [:stalled(:no_majority), :resigned(0)]
-  expect mine.known() == [1, 1, 1, 1, 1, 1]
+  expect settle(edit mine) == [:stalled(:no_majority), :resigned(0)]
+  expect commits_known(mine) == [1, 1, 1, 1, 1, 1]
 }
 
 test "a commit that only an old leader knows of reaches a site with a later ballot's log" (
@@ -82,28 +85,28 @@ test "a commit that only an old leader knows of reaches a site with a later ball
   while mine.committed.is_empty() { _ = mine.step() }
   mine.change_links(:only([(3, 1), (3, 2)]))
   while not mine.sites()[3].is_leading() { _ = mine.step() }
-  expect mine.known() == [1, 0, 0, 0]
+  expect commits_known(mine) == [1, 0, 0, 0]
 
   mine.change_links(:only([(0, 3)]))
-  _ = mine.settle()
-  expect mine.known() == [1, 0, 0, 1] and mine.is_settled()
+  _ = settle(edit mine)
+  expect commits_known(mine) == [1, 0, 0, 1] and settled.is_settled(mine)
 }
 
 test "the two ends of a chain don't fight over the middle" (seed: Int) {
   var mine = led_by_first(3, [1, 2], seed)
   mine.change_links(:only([(0, 1), (1, 2)]))
   mine.enter_load(2, "a")
-  expect mine.run(200) is [:committed(0, 0, _)]
+  expect run(edit mine, 200) is [:committed(0, 0, _)]
 }
 
 test "a stall lasts while no site has a majority, and its loads wait" (seed: Int) {
   var mine = led_by_first(4, [1, 2, 3], seed)
   mine.change_links(:only([(0, 1), (2, 3)]))
   mine.enter_load(0, "a")
-  expect mine.run(100) == [:stalled(:no_majority), :resigned(0)]
+  expect run(edit mine, 100) == [:stalled(:no_majority), :resigned(0)]
 
   mine.change_links(:heal)
-  events = mine.settle()
+  events = settle(edit mine)
   expect events.first() == :stalled(:electing)
   expect events.any(event => event is :resumed(ticks) and ticks > 100)
   expect mine.labels() == "a"
@@ -124,7 +127,7 @@ fn Mine.strand_promise(edit self) {
   advert = Advert { reaches_majority: true, stance: :follows(1) }
   beacon = Beacon { beat: 0, advert, status, known_entries: [0, 0, 0] }
   _ = @cluster.deliver(Packet { from: 1, to: 2, message: :beacon(beacon) })
-  _ = @settle()
+  _ = settle(edit self)
   expect @sites()[2].replica.promised.round == 7
 }
 
@@ -133,84 +136,58 @@ test "a site that returns with a higher promise causes no stall, even once it's 
 ) {
   var mine = Mine(3, seed)
   mine.change_links(:only([(0, 1)]))
-  _ = mine.settle()
+  _ = settle(edit mine)
   mine.strand_promise()
 
   mine.change_links(:heal)
-  expect mine.settle().is_empty()
+  expect settle(edit mine).is_empty()
 
   mine.change_links(:cut([(0, 1)]))
   mine.enter_load(0, "a")
-  expect mine.settle() is [:committed(0, 0, _)]
+  expect settle(edit mine) is [:committed(0, 0, _)]
 }
 
 test "such a site can vote within four delays of its return" (seed: Int) {
   var mine = led_by_first(3, [1], seed)
   mine.strand_promise()
   mine.change_links(:join([(0, 2)]))
-  expect mine.run(4 * network.max_delay + 1).is_empty()
+  expect run(edit mine, 4 * network.max_delay + 1).is_empty()
 
   mine.change_links(:only([(0, 2)]))
-  expect mine.settle().is_empty()
+  expect settle(edit mine).is_empty()
 }
 
 test "a leader that needs such a site as soon as it returns has to take a new round" (seed: Int) {
   var mine = led_by_first(3, [1], seed)
   mine.strand_promise()
   mine.change_links(:only([(0, 2)]))
-  events = mine.settle()
+  events = settle(edit mine)
   expect events.first() == :stalled(:electing) and events.has(:leads(0, 8))
-}
-
-test "a mine hasn't settled while it has a majority but no working leader" (seed: Int) {
-  var mine = Mine(3, seed)
-  while mine.working_leader() is none {
-    expect not mine.is_settled()
-    _ = mine.step()
-  }
-
-  _ = mine.settle()
-  expect mine.is_settled()
-}
-
-test "a mine hasn't settled while a load is on its way, or a site hasn't heard of its commit" (
-  seed: Int,
-) {
-  var mine = led_by_first(5, [1, 2], seed)
-  mine.change_links(:join([(2, 3), (3, 4)]))
-  _ = mine.settle()
-  expect mine.is_settled()
-
-  mine.enter_load(4, "a")
-  while mine.known().has(0) {
-    expect not mine.is_settled()
-    _ = mine.step()
-  }
 }
 
 // The leader's old voter goes silent before the first vote of its new one has arrived.
 test "a leader that trades one voter for another may step down just after the stall ends" {
   var mine = Mine(3, 29900)
   mine.change_links(:only([(0, 2)]))
-  _ = mine.run(21)
+  _ = run(edit mine, 21)
   mine.change_links(:only([(0, 1), (1, 2)]))
-  _ = mine.run(3)
+  _ = run(edit mine, 3)
   mine.change_links(:only([(0, 1)]))
   expect mine.working_leader() == 0
-  expect mine.settle()
+  expect settle(edit mine)
     is [:resigned(0), :stalled(:electing), :elected(0, 0), :leads(0, 2), :resumed(_)]
 }
 
 // The same can happen with no stall before it, as the new voter hasn't yet missed the leader.
 test "a settled leader that's left with a voter whose link has only just come back may step down" {
   var mine = Mine(3, 52)
-  _ = mine.run(100)
+  _ = run(edit mine, 100)
   mine.change_links(:cut([(0, 2)]))
-  expect mine.run(2).is_empty()
+  expect run(edit mine, 2).is_empty()
 
   mine.change_links(:only([(0, 2)]))
-  expect mine.run(2).is_empty() and mine.working_leader() == 0
-  expect mine.settle()
+  expect run(edit mine, 2).is_empty() and mine.working_leader() == 0
+  expect settle(edit mine)
     is [:resigned(0), :stalled(:electing), :elected(0, 0), :leads(0, 2), :resumed(_)]
 }
 
@@ -219,7 +196,7 @@ test "a site that hears a majority only in turns may commit a load, though the s
   mine.enter_load(0, "a")
   for turn in 0..50 {
     mine.change_links(:only([(0, 1 + turn % 2)]))
-    events.append(mine.run(2))
+    events.append(run(edit mine, 2))
   }
 
   expect mine.labels() == "a" and mine.stall == Stall { since: 0, reason: :no_majority }
@@ -237,10 +214,10 @@ test "a tally that's asked in a stall waits, though its site knows of every load
   var mine = led_by_first(3, [1, 2], seed)
   mine.change_links(:only([]))
   mine.ask_tally(0)
-  expect mine.run(100) == [:stalled(:no_majority), :resigned(0)]
+  expect run(edit mine, 100) == [:stalled(:no_majority), :resigned(0)]
 
   mine.change_links(:heal)
-  expect mine.settle().last() is some(:answered(answer)) and answer.loads_from == [0, 0, 0]
+  expect settle(edit mine).last() is some(:answered(answer)) and answer.loads_from == [0, 0, 0]
 }
 
 test "a tally that has had its majority gets its answer from a neighbor, in a stall" (seed: Int) {
@@ -251,7 +228,7 @@ test "a tally that has had its majority gets its answer from a neighbor, in a st
   while mine.committed.size < 2 { _ = mine.step() }
 
   mine.change_links(:only([(0, 4)]))
-  events = mine.settle()
+  events = settle(edit mine)
   expect events.first() == :stalled(:no_majority) and mine.stall?.reason == :no_majority
   expect events.any(event => event is :answered(answer) and answer.loads_from == [0, 0, 0, 0, 1])
 }
@@ -260,11 +237,11 @@ test "a stale ready site is elected with the vote of one on standby, and gets it
   var mine = led_by_first(3, [1], seed)
   mine.set_standby(1, true)
   mine.enter_load(1, "a")
-  expect mine.settle() is [:committed(0, 0, _)]
+  expect settle(edit mine) is [:committed(0, 0, _)]
 
   mine.change_links(:only([(1, 2)]))
-  _ = mine.settle()
-  expect mine.working_leader() == 2 and mine.known() == [1, 1, 1]
+  _ = settle(edit mine)
+  expect mine.working_leader() == 2 and commits_known(mine) == [1, 1, 1]
 }
 
 test "a leader that's put on standby carries on, and is passed over at the next election" (
@@ -272,27 +249,27 @@ test "a leader that's put on standby carries on, and is passed over at the next 
 ) {
   var mine = led_by_first(3, [1], seed)
   mine.set_standby(0, true)
-  expect mine.settle().is_empty()
+  expect settle(edit mine).is_empty()
 
   mine.change_links(:only([]))
-  _ = mine.settle()
+  _ = settle(edit mine)
   mine.change_links(:only([(0, 1)]))
-  _ = mine.settle()
+  _ = settle(edit mine)
   expect mine.working_leader() == 1
 
   mine.set_standby(0, false)
-  expect mine.settle().is_empty()
+  expect settle(edit mine).is_empty()
 }
 
 test "a site on standby leads if no other can, and carries on once another could" (seed: Int) {
   var mine = Mine(5, seed)
   mine.set_standby(2, true)
   mine.change_links(:only([(2, 0), (2, 1)]))
-  _ = mine.settle()
+  _ = settle(edit mine)
   expect mine.working_leader() == 2
 
   mine.change_links(:heal)
-  expect mine.settle().is_empty()
+  expect settle(edit mine).is_empty()
 }
 
 // With some seeds, such as 5, site 0 wins on nominations that have already been taken back.
@@ -302,7 +279,7 @@ test "a win that lasts only a tick doesn't make a site on standby give way all o
     mine.set_standby(0, true)
     for turn in 0..15 {
       mine.change_links(:only([(0, 1), (0, 2), (0, 3), (1, 4 + turn % 2), (2, 5 - turn % 2)]))
-      _ = mine.run(4)
+      _ = run(edit mine, 4)
     }
 
     expect mine.working_leader() == 0
@@ -314,6 +291,6 @@ test "a site on standby doesn't win by being heard before a ready one" {
     var mine = Mine(5, seed)
     for site in 0..4 { mine.set_standby(site, true) }
     mine.change_links(:only([(0, 1), (0, 2), (4, 2), (4, 3)]))
-    expect mine.settle() is [:stalled(:electing), :elected(4, 0), :leads(4, 1), :resumed(_)]
+    expect settle(edit mine) is [:stalled(:electing), :elected(4, 0), :leads(4, 1), :resumed(_)]
   }
 }

@@ -3,12 +3,13 @@ import ./entries
 import ./mine { Event, Mine, StallReason }
 import ./network { Link }
 import ./plan { Action, Plan }
+import ./settled
 import ./tallies { Answer }
 
 // Prints the story of a run, unless only the summary is wanted, and then the summary.
 pub fn play(plan: Plan, seed: Int, is_summary_only: Bool, print: fn(Str)) {
   // What's proved of a settled mine is true of any that gets a summary.
-  claim before print_summary(_, _, _) { last Mine.is_settled returned true }
+  claim before print_summary(_, _, _) { last settled.is_settled returned true }
 
   world = run(plan, seed, line => if not is_summary_only { print(line) })
   if not is_summary_only { print("") }
@@ -31,14 +32,14 @@ fn run(plan: Plan, seed: Int, print: fn(Str)) -> Mine {
     }
   }
 
-  run_until(world.now + mine.settling_ticks(names.size), edit world, names, print)
+  run_until(world.now + settled.settling_ticks(names.size), edit world, names, print)
   run_until_settled(edit world, names, print)
   world
 }
 
 fn run_until_settled(edit world: Mine, names: [Text], print: fn(Str)) {
-  deadline = world.now + mine.spreading_ticks(names.size)
-  while not world.is_settled() {
+  deadline = world.now + settled.spreading_ticks(names.size)
+  while not settled.is_settled(world) {
     if world.now >= deadline { panic("the mine should have settled by tick {deadline}") }
     run_until(world.now + 1, edit world, names, print)
   }

@@ -1,7 +1,7 @@
 import random
-import ./mine
 import ./network
 import ./replica { Ballot }
+import ./settled
 
 fn new_sites(count: Size) -> List<Site> { List.filled_by(count, me => Site(me, count)) }
 
@@ -180,7 +180,7 @@ test "on the slowest radios, a run is long enough for a stale winner and the lon
   first_spoke = hub - count / 2
   sites[hub].set_standby(each(false, true))
   _ = sites[0].enter(:load("far"))
-  run_slowly(edit sites, mine.settling_ticks(count), (low, high) => {
+  run_slowly(edit sites, settled.settling_ticks(count), (low, high) => {
     if low < first_spoke { high == low + 1 } else { high == hub }
   })
 
@@ -192,7 +192,7 @@ test "on the slowest radios, a run is long enough for a load to pass through eve
   set_time_limit(120s)
   var sites = new_sites(61)
   load = sites[0].enter(:load("a"))
-  run_slowly(edit sites, mine.settling_ticks(61), (low, high) => high == low + 1)
+  run_slowly(edit sites, settled.settling_ticks(61), (low, high) => high == low + 1)
   expect sites[60].inbox.beyond(List.filled(61, Size(0))) == [load]
 }
 
@@ -207,7 +207,7 @@ test "on the slowest radios, a run is long enough for a commit to pass through e
     _ = site.receive(Packet { from: 60, to: site.me, message: :log(piece) })
   }
 
-  run_slowly(edit sites, mine.spreading_ticks(61), (low, high) => high == low + 1)
+  run_slowly(edit sites, settled.spreading_ticks(61), (low, high) => high == low + 1)
   expect sites.all(site => site.committed_labels() == "a")
 }
 

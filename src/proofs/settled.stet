@@ -1,4 +1,5 @@
-// Why an election that's over has exactly one winner.
+// Why an election that's over has exactly one winner, and what follows once the commits have
+// spread.
 part of settled
 
 spec fn is_backing(adverts: [Advert], network: Network, me: Int, site: Int) -> Bool {
@@ -95,5 +96,43 @@ proof fn only_one_holds_office(adverts: [Advert], network: Network) {
     every b in 0..adverts.size {
       if is_in_office(adverts, a) and is_in_office(adverts, b) { a == b }
     }
+  }
+}
+
+proof fn as_many_are_the_same(sites: Cluster) {
+  claim every a in sites.sites {
+    every b in sites.sites {
+      if a.replica.committed == b.replica.committed {
+        a.replica.committed_entries() == b.replica.committed_entries()
+      }
+    }
+  }
+
+  prove every a in sites.sites {
+    every b in sites.sites {
+      every at in 0..min(a.replica.committed, b.replica.committed) {
+        a.replica.log[at] == b.replica.log[at]
+      }
+    }
+  } by {
+    cluster.committed_entries_agree(sites, a.replica, b.replica, at)
+  }
+}
+
+proof fn committed_tallies_are_answered(world: Mine) {
+  claim every site in world.sites() {
+    every entry in world.committed {
+      if site.replica.committed == world.committed.size
+          and entry.origin == site.me
+          and entry.tally() is some(tally) {
+        site.reader.has_answered(tally)
+      }
+    }
+  }
+
+  prove every site in world.sites() {
+    if site.replica.committed == world.committed.size { site.reader.seen == world.committed }
+  } by {
+    mine.agrees_with_reported(world.cluster, site.replica, world.committed)
   }
 }
