@@ -98,8 +98,8 @@ Each tick, every site sends its neighbors a beacon.
 - **Tallies** (src/tallies.stet) travel and are committed just as loads are, but take no number.
   When a site learns that its own tally is committed, it counts the loads before it in the log.
 
-src/site.stet joins those into one site's rules. src/cluster.stet holds all the sites, and
-src/mine.stet runs them on the network.
+src/site.stet joins those into one site's rules. src/cluster.stet holds all the sites,
+src/mine.stet runs them on the network, and src/observer.stet works out the events.
 
 ## What's proved
 These are about the sites that the command runs. They hold for any number of sites, in whatever
@@ -142,7 +142,7 @@ For each of a site's decisions in the election, given what it has heard lately (
 - If it follows nobody, it nominates the first site that says it can reach a majority, with those
   that give way coming last.
 
-For the mine (src/mine.stet):
+For the mine (src/mine.stet, src/observer.stet):
 
 - The network delivers only packets that a site has sent.
 - After each tick, the mine's list of committed loads has all that any site knows to be committed,

@@ -3,8 +3,9 @@
 // them.
 import random { Rng }
 import ./entries
-import ./mine { Event, Mine, Stall, StallReason }
+import ./mine { Mine }
 import ./network { Link }
+import ./observer { Event, Stall, StallReason }
 import ./replica { Ballot, Version }
 import ./settled
 import ./tallies { Answer }
@@ -105,10 +106,12 @@ fn Trial.run(edit self, ticks: Int) -> List<Event> {
     for site, had in winners_logs { @check_fetches(site, had, latest) }
     events.append(latest)
 
-    expect @stall?.reason == @reason_to_stall() and @mine.stall == @stall
-    expect entries.loads_in(@mine.committed).map(load => load.label) == @committed
+    expect @stall?.reason == @reason_to_stall() and @mine.observer.stall == @stall
+    expect entries.loads_in(@mine.observer.committed_entries).map(load => load.label) == @committed
     for site in @mine.sites() {
-      for at, entry in site.replica.committed_entries() { expect entry == @mine.committed[at] }
+      for at, entry in site.replica.committed_entries() {
+        expect entry == @mine.observer.committed_entries[at]
+      }
     }
   }
 
@@ -227,7 +230,7 @@ fn Trial.settle(edit self) -> Size? {
 
   in_office = @mine.sites().filter(site => site.holds_office()).map(site => site.me)
   if not @mine.sites().any(site => @has_majority(site.me)) {
-    expect in_office.is_empty() and @mine.stall?.reason == :no_majority
+    expect in_office.is_empty() and @mine.observer.stall?.reason == :no_majority
     return none
   }
 

@@ -1,37 +1,17 @@
-// The whole mine: every site on one network, and an observer that sees what no single site can.
-// The observer only reports, and never influences a site.
-part proofs/mine
-
+// The whole mine: every site on one network, a tick at a time, with an observer looking on.
 import ./cluster { Cluster }
-import ./entries { Entry, Load, Tally }
+import ./entries { Load, Tally }
 import ./network { LinkChange, Network }
-import ./quorum { SiteId, is_majority }
-import ./replica { Replica }
+import ./observer { Event, Observer }
+import ./quorum { SiteId }
 import ./site { Packet, Site }
 import ./tallies { Answer }
 
-pub type StallReason = no_majority | electing
-
-// The counts and positions here are of loads, and leave out the log's tallies.
-pub type Event =
-  | elected(site: SiteId, load_count: Size)
-  | fetched(site: SiteId, source: SiteId, load_count: Size)
-  | leads(site: SiteId, round: Size)
-  | resigned(site: SiteId)
-  | committed(site: SiteId, position: Size, load: Load)
-  | answered(Answer)
-  | stalled(StallReason)
-  | resumed(stalled_ticks: Int)
-
-pub data Stall { since: Size, reason: StallReason }
-
 pub type Mine {
   pub readonly cluster: Cluster,
-  pub readonly now: Size = 0,
-  pub readonly committed: List<Entry> = [],
-  pub readonly committed_load_count: Size = 0,
-  pub readonly stall: Stall? = none,
   pub readonly network: Network,
+  pub readonly observer: Observer = Observer(),
+  pub readonly now: Size = 0,
 }
   claim @network.site_count == @cluster.sites.size
 
@@ -41,14 +21,11 @@ pub type Mine {
   }
 
   // What's reported as committed was committed at some site, and is never taken back.
-  claim @committed.is_empty() or any state in @cluster.past { has_committed(state, @committed) }
-  claim @committed_load_count == @committed.count(entry => entry.is_load())
-  claim every method { (old @committed).is_prefix_of(@committed) }
+  claim observer.were_committed(@observer.committed_entries, @cluster)
+  claim every method {
+    (old @observer.committed_entries).is_prefix_of(@observer.committed_entries)
+  }
   claim every method except [enter_load, ask_tally] { @cluster.entered == old @cluster.entered }
-
-spec fn has_committed(state: Replica, reported: [Entry]) -> Bool {
-  reported.size <= state.committed and reported.is_prefix_of(state.log)
-}
 
 pub fn Mine.new(site_count: Size, seed: Int) -> Mine {
   Mine { cluster: Cluster(site_count), network: Network(site_count, seed) }
@@ -83,29 +60,50 @@ pub fn Mine.set_standby(edit self, site: SiteId, is_on_standby: Bool) {
   @cluster.set_standby(site, is_on_standby)
 }
 
-// Runs one tick, and returns what happened in it.
-pub fn Mine.step(edit self) -> List<Event> {
+// Runs one tick, and returns what happened in it. Much of that is moving packets, which `simd` lets
+// it do with fewer, wider instructions.
+pub simd fn Mine.step(edit self) -> List<Event> {
   // Each entry that any site knows to be committed has been reported, in the same place.
-  claim every site in @sites() { site.replica.committed_entries().is_prefix_of(@committed) }
+  claim every site in @sites() {
+    site.replica.committed_entries().is_prefix_of(@observer.committed_entries)
+  }
 
-  answered: List<Size> = @sites().map(site => site.reader.answers.size)
-  catching_up = @catching_up()
-  var events = List<Event>()
-  for packet in take @network.advance() { @deliver(packet, catching_up, edit events) }
-  for me in 0..@sites().size { @tick_site(me, edit events) }
-  @note_stall(edit events)
-  @note_commits(edit events)
-  @note_answers(answered, edit events)
+  @observer.begin_tick(@cluster.sites)
+  for packet in take @network.advance() { @deliver(packet) }
+  for me in 0..@sites().size { @tick_site(me) }
+  events = @observer.end_tick(@now, @cluster, @network)
   @now += 1
   events
 }
 
+fn Mine.deliver(edit self, take packet: Packet) {
+  proved require @cluster.sent.has(packet)
+  claim (old @cluster.sent).is_prefix_of(@cluster.sent)
+
+  source = packet.from
+  me = packet.to
+  carries_log = packet.message is :log(_)
+  if @cluster.deliver(packet) is some(reply) { @network.send(reply) }
+  if carries_log { @observer.note_log(@cluster.sites[me], source) }
+}
+
+fn Mine.tick_site(edit self, me: SiteId) {
+  for packet in take @cluster.tick(me) { @network.send(packet) }
+  @observer.note_turn(@cluster.sites[me])
+}
+
+pub fn Mine.working_leader(self) -> SiteId? { observer.working_leader(@cluster, @network) }
+
 // The loads that have been entered but not committed.
 pub fn Mine.waiting(self) -> List<Load> {
   claim result
-    == @cluster.entered.filter(entry => not @committed.has(entry)).filter_map(entry => entry.load())
+    == @cluster.entered
+      .filter(entry => not @observer.committed_entries.has(entry))
+      .filter_map(entry => entry.load())
 
-  entries.loads_in(entries.missing_from(@committed, @cluster.entered, @sites().size))
+  entries.loads_in(
+    entries.missing_from(@observer.committed_entries, @cluster.entered, @sites().size)
+  )
 }
 
 // Every tally, in the order asked.
@@ -125,7 +123,7 @@ pub fn Mine.answer_to(self, tally: Tally) -> read Answer? {
 // asked, at any time since. The answer counts the loads in a start of that site's committed log,
 // and that start has all that was reported before.
 pub proof fn answer_is_fresh_and_committed(before: Mine, after: Mine, site: Site, answer: Answer) {
-  require before.committed.is_prefix_of(after.committed)
+  require before.observer.committed_entries.is_prefix_of(after.observer.committed_entries)
   require every entry in before.cluster.entered { entry.tally() != answer.tally }
   require after.sites().has(site), site.reader.answers.has(answer)
   claim answer.position < site.replica.committed
@@ -133,121 +131,20 @@ pub proof fn answer_is_fresh_and_committed(before: Mine, after: Mine, site: Site
   spec counted = site.replica.log[..answer.position]
   claim answer.loads_from.size == after.sites().size
   claim tallies.are_load_counts_of(answer.loads_from, counted)
-  claim before.committed.is_prefix_of(counted)
+  claim before.observer.committed_entries.is_prefix_of(counted)
 
   committed_is_in_order(before)
-  agrees_with_reported(after.cluster, site.replica, after.committed)
+  observer.agrees_with_reported(after.cluster, site.replica, after.observer.committed_entries)
 }
 
 // Rule 5, for the entries that are reported.
 pub proof fn committed_is_in_order(mine: Mine) {
-  claim entries.is_in_order(mine.committed), entries.are_among(mine.committed, mine.cluster.entered)
+  claim entries.is_in_order(mine.observer.committed_entries),
+    entries.are_among(mine.observer.committed_entries, mine.cluster.entered)
 
-  if mine.cluster.past.first_where(state => has_committed(state, mine.committed)) is some(state) {
-    entries.start_is_in_order(mine.committed, state.log)
-  }
-}
-
-// The site that could commit an entry now. A site that merely believes that it leads doesn't count.
-pub fn Mine.working_leader(self) -> SiteId? {
-  // The report never names a leader that's out of office, or cut off from a majority.
-  claim if result is some(leader) {
-    leader < @sites().size and @sites()[leader].is_leading() and @network.has_majority(leader)
-  }
-
-  @sites().find_where(leader => {
-    leader.is_leading() and is_majority(@count_supporters(leader), @sites().size)
-  })
-}
-
-fn Mine.count_supporters(self, leader: Site) -> Int {
-  claim result <= range_list(0, @sites().size).count(to => @network.is_linked(leader.me, to))
-
-  var supporters = 0
-  for voter in @sites() {
-    if @supports(voter, leader) { supporters += 1 }
-  }
-
-  supporters
-}
-
-fn Mine.supports(self, voter: Site, leader: Site) -> Bool {
-  @network.reaches(voter.me, leader.me)
-    and voter.advert.follows(leader.me)
-    and voter.replica.promised >= leader.replica.promised
-    and leader.replica.leaves_free(voter.replica.promised)
-}
-
-// Whether each site is a winner that has yet to lead. Ask between ticks, since a log from a later
-// ballot leaves a winner and a leader alike with no ballot of their own, until they stand again.
-fn Mine.catching_up(self) -> List<Bool> {
-  @sites().map(site => site.holds_office() and not site.is_leading())
-}
-
-fn Mine.deliver(edit self, take packet: Packet, catching_up: [Bool], edit events: List<Event>) {
-  proved require @cluster.sent.has(packet)
-  claim (old @cluster.sent).is_prefix_of(@cluster.sent)
-
-  source = packet.from
-  me = packet.to
-  had = @sites()[me].replica.version()
-  if @cluster.deliver(packet) is some(reply) { @network.send(reply) }
-
-  site = @sites()[me]
-  if catching_up[me] and site.replica.version() != had {
-    events.push(:fetched(site.me, source, entries.count_loads(site.replica.log)))
-  }
-}
-
-fn Mine.tick_site(edit self, me: SiteId, edit events: List<Event>) {
-  was_in_office = @sites()[me].holds_office()
-  had = @sites()[me].replica.version()
-  for packet in take @cluster.tick(me) { @network.send(packet) }
-
-  site = @sites()[me]
-  if was_in_office and not site.holds_office() { events.push(:resigned(me)) }
-  if site.holds_office() and not was_in_office {
-    events.push(:elected(me, entries.count_loads(site.replica.log[..had.size])))
-  }
-
-  // A tick changes the ballot of a site's log only when that site starts to lead.
-  ballot = site.replica.log_ballot
-  if ballot != had.ballot { events.push(:leads(me, ballot.round)) }
-}
-
-fn Mine.note_stall(edit self, edit events: List<Event>) {
-  if @working_leader() is not none {
-    if @stall.take() is some(ended) { events.push(:resumed(@now - ended.since)) }
-    return
-  }
-
-  can_elect = @sites().any(site => @network.reaches_majority(site.me))
-  reason = if can_elect { StallReason.electing } else { :no_majority }
-  if @stall?.reason != reason {
-    @stall = Stall { since: @stall?.since else @now, reason }
-    events.push(:stalled(reason))
-  }
-}
-
-fn Mine.note_commits(edit self, edit events: List<Event>) {
-  claim every site in @sites() { site.replica.committed_entries().is_prefix_of(@committed) }
-
-  for site in @cluster.sites {
-    proof agrees_with_reported(@cluster, site.replica, @committed)
-    for position in @committed.size..site.replica.committed {
-      entry = site.replica.log[position]
-      @committed.push(entry)
-      if entry.load() is some(load) {
-        events.push(:committed(site.me, @committed_load_count, load))
-        @committed_load_count += 1
-      }
-    }
-  }
-}
-
-// `answered` says how many answers each site had before this tick.
-fn Mine.note_answers(self, answered: [Size], edit events: List<Event>) {
-  for site in @sites() {
-    for answer in site.reader.answers[answered[site.me]..] { events.push(:answered(answer)) }
+  if mine.cluster.past.first_where(
+    state => observer.has_committed(state, mine.observer.committed_entries)
+  ) is some(state) {
+    entries.start_is_in_order(mine.observer.committed_entries, state.log)
   }
 }

@@ -1,4 +1,5 @@
 import ./election { Advert }
+import ./observer { Stall }
 import ./replica { Ballot, Piece, Status }
 import ./settled
 import ./site { Beacon }
@@ -16,7 +17,7 @@ pub fn settle(edit mine: Mine) -> List<Event> {
 pub fn commits_known(mine: Mine) -> List<Size> { mine.sites().map(site => site.replica.committed) }
 
 fn Mine.labels(self) -> Text {
-  entries.loads_in(@committed).map(load => load.label).join(" ")
+  entries.loads_in(@observer.committed_entries).map(load => load.label).join(" ")
 }
 
 // A mine whose site 0 leads, and is linked to just the sites that are listed.
@@ -42,7 +43,7 @@ test "a stale hub is elected, fetches, leads and only then commits" (seed: Int) 
   mine.enter_load(0, "old")
 
   // The leader is cut off before it can tell of its commit, so nobody passes that load on.
-  while mine.committed.is_empty() { _ = mine.step() }
+  while mine.observer.committed_entries.is_empty() { _ = mine.step() }
   mine.change_links(:only([(3, 1), (3, 2)]))
   mine.enter_load(3, "new")
   match settle(edit mine) {
@@ -82,7 +83,7 @@ test "a commit that only an old leader knows of reaches a site with a later ball
 ) {
   var mine = led_by_first(4, [1, 2], seed)
   mine.enter_load(0, "a")
-  while mine.committed.is_empty() { _ = mine.step() }
+  while mine.observer.committed_entries.is_empty() { _ = mine.step() }
   mine.change_links(:only([(3, 1), (3, 2)]))
   while not mine.sites()[3].is_leading() { _ = mine.step() }
   expect commits_known(mine) == [1, 0, 0, 0]
@@ -199,15 +200,20 @@ test "a site that hears a majority only in turns may commit a load, though the s
     events.append(run(edit mine, 2))
   }
 
-  expect mine.labels() == "a" and mine.stall == Stall { since: 0, reason: :no_majority }
+  expect mine.labels() == "a" and mine.observer.stall == Stall { since: 0, reason: :no_majority }
   expect events.count(event => event is :stalled(_)) == 1
 }
 
 test "a later ballot's log that comes to a leader unasked isn't reported as a fetch" {
-  var mine = led_by_first(3, [1, 2], 1), events = List<Event>()
+  var mine = led_by_first(3, [1, 2], 1)
   piece = Piece { ballot: Ballot { round: 4, site: 2 }, start: 0, entries: [], committed: 0 }
-  mine.deliver(Packet { from: 2, to: 0, message: :log(piece) }, mine.catching_up(), edit events)
-  expect mine.sites()[0].replica.log_ballot == piece.ballot and events.is_empty()
+  mine.observer.begin_tick(mine.cluster.sites)
+  mine.deliver(Packet { from: 2, to: 0, message: :log(piece) })
+  events = mine.observer.end_tick(mine.now, mine.cluster, mine.network)
+  expect mine.sites()[0].replica.log_ballot == piece.ballot
+
+  // That log ends its lead, which is all there is to report.
+  expect events == [:stalled(:electing)]
 }
 
 test "a tally that's asked in a stall waits, though its site knows of every load" (seed: Int) {
@@ -225,11 +231,11 @@ test "a tally that has had its majority gets its answer from a neighbor, in a st
   mine.change_links(:join([(2, 3), (3, 4)]))
   mine.enter_load(4, "a")
   mine.ask_tally(4)
-  while mine.committed.size < 2 { _ = mine.step() }
+  while mine.observer.committed_entries.size < 2 { _ = mine.step() }
 
   mine.change_links(:only([(0, 4)]))
   events = settle(edit mine)
-  expect events.first() == :stalled(:no_majority) and mine.stall?.reason == :no_majority
+  expect events.first() == :stalled(:no_majority) and mine.observer.stall?.reason == :no_majority
   expect events.any(event => event is :answered(answer) and answer.loads_from == [0, 0, 0, 0, 1])
 }
 

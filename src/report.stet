@@ -1,7 +1,8 @@
 // Plays a plan on a mine, and puts what happens into words.
 import ./entries
-import ./mine { Event, Mine, StallReason }
+import ./mine { Mine }
 import ./network { Link }
+import ./observer { Event, StallReason }
 import ./plan { Action, Plan }
 import ./settled
 import ./tallies { Answer }
@@ -111,12 +112,12 @@ fn by_site(counts: [Size], names: [Text]) -> Text {
 
 fn print_summary(world: Mine, names: [Text], print: fn(Str)) {
   if world.working_leader() is some(leader) { print("leader: {names[leader]}") }
-  if world.stall is some(stall) {
+  if world.observer.stall is some(stall) {
     print("leader: none since tick {stall.since}, {describe_stall(stall.reason)}")
   }
 
   known = world.sites().map(site => entries.count_loads(site.replica.committed_entries()))
-  total = counted(world.committed_load_count, "load")
+  total = counted(world.observer.committed_load_count, "load")
   print("committed: {total} (known at {by_site(known, names)})")
   for load in world.waiting() { print("waiting at {names[load.origin]}: {load.label}") }
   for tally in world.tallies() {

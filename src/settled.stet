@@ -7,6 +7,7 @@ import ./election { Advert }
 import ./entries
 import ./mine { Mine }
 import ./network { Network }
+import ./observer
 import ./quorum { SiteId }
 
 // How long after the last change the commits should be over. That allows for a few elections in a
@@ -35,7 +36,9 @@ pub fn is_settled(world: Mine) -> Bool {
     if result
         and world.network.is_path(path)
         and world.sites()[path[path.size - 1]].holds_office() {
-      every entry in world.cluster.entered { entry.origin != path[0] or world.committed.has(entry) }
+      every entry in world.cluster.entered {
+        entry.origin != path[0] or world.observer.committed_entries.has(entry)
+      }
     }
   }
 
@@ -72,16 +75,17 @@ pub fn is_settled(world: Mine) -> Bool {
   leader = world.sites().find_where(site => site.holds_office()) else return true
   proof mine.committed_is_in_order(world)
   prove every entry in world.cluster.entered {
-    world.committed.has(entry) == (entry.number < entries.count_from(entry.origin, world.committed))
+    world.observer.committed_entries.has(entry)
+      == (entry.number < entries.count_from(entry.origin, world.observer.committed_entries))
   } by {
-    entries.count_says_which(world.committed, world.cluster.entered, entry)
+    entries.count_says_which(world.observer.committed_entries, world.cluster.entered, entry)
   }
 
   // The counts needn't be equal, since an entry can reach a log and never reach that site's inbox.
-  committed = entries.count_by_origin(world.committed, known.size)
+  committed = entries.count_by_origin(world.observer.committed_entries, known.size)
   world.working_leader() == leader
     and (every origin, count in known[leader].heard_of { count <= committed[origin] })
-    and known[leader].committed == world.committed.size
+    and known[leader].committed == world.observer.committed_entries.size
 }
 
 // Whether each site, hearing just the sites that it's linked to, would repeat its advert.

@@ -121,8 +121,8 @@ proof fn as_many_are_the_same(sites: Cluster) {
 
 proof fn committed_tallies_are_answered(world: Mine) {
   claim every site in world.sites() {
-    every entry in world.committed {
-      if site.replica.committed == world.committed.size
+    every entry in world.observer.committed_entries {
+      if site.replica.committed == world.observer.committed_entries.size
           and entry.origin == site.me
           and entry.tally() is some(tally) {
         site.reader.has_answered(tally)
@@ -131,8 +131,10 @@ proof fn committed_tallies_are_answered(world: Mine) {
   }
 
   prove every site in world.sites() {
-    if site.replica.committed == world.committed.size { site.reader.seen == world.committed }
+    if site.replica.committed == world.observer.committed_entries.size {
+      site.reader.seen == world.observer.committed_entries
+    }
   } by {
-    mine.agrees_with_reported(world.cluster, site.replica, world.committed)
+    observer.agrees_with_reported(world.cluster, site.replica, world.observer.committed_entries)
   }
 }

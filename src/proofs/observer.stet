@@ -1,9 +1,8 @@
-// Lemmas for the claims of a Mine.
-part of mine
+// Why the observer's list of committed entries agrees with every site's.
+part of observer
 
 pub proof fn agrees_with_reported(sites: Cluster, now: Replica, reported: [Entry]) {
-  require sites.past.has(now)
-  require reported.is_empty() or any state in sites.past { has_committed(state, reported) }
+  require sites.past.has(now), were_committed(reported, sites)
   claim every at in 0..min(now.committed, reported.size) { now.log[at] == reported[at] }
 
   if sites.past.first_where(state => has_committed(state, reported)) is some(state) {
