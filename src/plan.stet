@@ -16,7 +16,7 @@ pub data Plan { names: List<Text>, steps: List<Step> }
 
 pub type Problem =
   | no_sites
-  | bad_name(Text)
+  | dash_in_name(Text)
   | comma_in_name(Text)
   | comment_among_names
   | repeated_name(Text)
@@ -32,7 +32,7 @@ pub data Mistake { line_number: Int, problem: Problem }
 pub fn Problem.message(self) -> Text {
   match self {
     :no_sites => "expected 'sites' and at least one name"
-    :bad_name(name) => "a site's name can't contain '-', but '{name}' does"
+    :dash_in_name(name) => "a site's name can't contain '-', but '{name}' does"
     :comma_in_name(name) => "a site's name can't contain ',', but '{name}' does"
     :comment_among_names =>
       "a site's name can't start with '#', and a comment needs a line of its own"
@@ -73,7 +73,7 @@ fn Plan.add_sites(edit self, words: [Str]) {
   ["sites", _, ..] = words else fail Problem.no_sites
   for name in words[1..] {
     if name.starts_with("#") { fail Problem.comment_among_names }
-    if name.has('-') { fail Problem.bad_name(name) }
+    if name.has('-') { fail Problem.dash_in_name(name) }
     if name.has(',') { fail Problem.comma_in_name(name) }
     if @names.has(name) { fail Problem.repeated_name(name) }
     @names.push(name)

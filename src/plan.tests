@@ -37,7 +37,7 @@ test problem_in {
   ""                                     => :no_sites
   "sites"                                => :no_sites
   "0 heal"                               => :no_sites
-  "sites rail-yard"                      => :bad_name("rail-yard")
+  "sites rail-yard"                      => :dash_in_name("rail-yard")
   "sites a b, c, d"                      => :comma_in_name("b,")
   "sites a b # north"                    => :comment_among_names
   "sites pit#1 pit#2"                    => none

@@ -9,19 +9,6 @@ pub fn is_majority(count: Int, site_count: Size) -> Bool {
   count > site_count / 2
 }
 
-// Turns a count of slots into a count of sites.
-pub proof fn count_by_index<T: Exact>(
-  items: [T],
-  by_item: fn(T) -> Bool,
-  by_index: fn(Int) -> Bool,
-) {
-  require every at, item in items {
-    if by_item(item) { by_index(at) }
-  }
-
-  claim items.count(by_item) <= range_list(0, items.size).count(by_index)
-}
-
 test is_majority {
   1, 1 => true
   1, 2 => false

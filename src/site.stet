@@ -186,7 +186,7 @@ pub fn Site.receive(edit self, take packet: Packet) -> Packet? {
     :fetch(status) => return @packet(packet.from, :log(try @replica.piece_for(status)))
     :log(piece) => {
       @replica.adopt(piece)
-      @reader.catch_up(@replica.committed_entries())
+      @reader.read_new_entries(@replica.committed_entries())
     }
     :entries(offered) => for entry in take offered { @inbox.add(entry) }
   }
@@ -361,7 +361,7 @@ fn Site.lead(edit self) {
 
   reports = @reports()
   @replica.count_votes(reports)
-  @reader.catch_up(@replica.committed_entries())
+  @reader.read_new_entries(@replica.committed_entries())
   prove every at in old @replica.committed..@replica.committed {
     @has_majority_report(report => @replica.is_vote(report, at))
   } by {

@@ -63,11 +63,11 @@ pub fn Reader.new(me: SiteId, site_count: Size) -> Reader {
 }
 
 // Reads the entries that have been committed since the last call.
-pub fn Reader.catch_up(edit self, committed: [Entry]) {
-  proved require @seen.is_prefix_of(committed)
-  claim @seen == committed, @me == old @me, @site_count() == (old self).site_count()
+pub fn Reader.read_new_entries(edit self, committed_entries: [Entry]) {
+  proved require @seen.is_prefix_of(committed_entries)
+  claim @seen == committed_entries, @me == old @me, @site_count() == (old self).site_count()
 
-  while @position < committed.size { @read(committed[@position]) }
+  while @position < committed_entries.size { @read(committed_entries[@position]) }
 }
 
 pub fn Reader.answer_to(self, tally: Tally) -> read Answer? {

@@ -10,10 +10,10 @@ const sample_log: List<Entry> = [
 test "a site answers just its own tallies, with the loads before each, however the log comes" {
   var reader = Reader(1, 2)
   first_part = each(0..=sample_log.size)
-  reader.catch_up(sample_log[..first_part])
+  reader.read_new_entries(sample_log[..first_part])
   expect reader.answers.size == Int(first_part > 0) + Int(first_part > 4)
 
-  for _ in 0..2 { reader.catch_up(sample_log) }
+  for _ in 0..2 { reader.read_new_entries(sample_log) }
   expect reader.answers.map(answer => answer.tally.asked_at) == [5, 7]
   expect reader.answers[0].loads_from == [0, 0] and reader.answers[1].loads_from == [1, 1]
 }

@@ -10,11 +10,16 @@ proof fn count_reports(site: Site, reports: [Status?], test: fn(Status?) -> Bool
 
   claim if 2 * reports.count(test) > reports.size { site.has_majority_report(test) }
 
-  quorum.count_by_index(
-    reports,
-    test,
-    peer => peer == site.me or test(site.last_beacon(peer)?.status),
-  )
+  count_by_index(reports, test, peer => peer == site.me or test(site.last_beacon(peer)?.status))
+}
+
+// Turns a count of slots into a count of sites.
+proof fn count_by_index<T: Exact>(items: [T], by_item: fn(T) -> Bool, by_index: fn(Int) -> Bool) {
+  require every at, item in items {
+    if by_item(item) { by_index(at) }
+  }
+
+  claim items.count(by_item) <= range_list(0, items.size).count(by_index)
 }
 
 proof fn count_support(site: Site, heard: [Advert?], backs: fn(Advert) -> Bool) {
