@@ -77,7 +77,7 @@ pub spec fn Cluster.is_working(self, team: Team) -> Bool {
       member < @sites.size
         and @sites[member].advert.follows(team.leader)
         and @sites[member].replica.promised >= team.ballot
-        and @sites[team.leader].replica.leaves_free(@sites[member].replica.promised)
+        and @sites[team.leader].replica.allows_vote(@sites[member].replica.promised)
     })
     and @sites[team.leader].replica.is_leading()
     and every member in team.members {

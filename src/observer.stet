@@ -153,7 +153,7 @@ fn supports(voter: Site, leader: Site, network: Network) -> Bool {
   network.reaches(voter.me, leader.me)
     and voter.advert.follows(leader.me)
     and voter.replica.promised >= leader.replica.promised
-    and leader.replica.leaves_free(voter.replica.promised)
+    and leader.replica.allows_vote(voter.replica.promised)
 }
 
 fn Observer.note_stall(edit self, now: Size, cluster: Cluster, network: Network) {

@@ -4,13 +4,16 @@
 // A winner stands with a new ballot, collects promises from a majority, fetches the best log among
 // them, and only then leads. An entry is committed once a majority has voted for it.
 //
-// Holding a log isn't voting for it. A site takes any newer log, but votes only if it has promised
-// no higher ballot. So a site that's left with a promise to a failed candidate still keeps up with
-// the leader, and has no need to force an election.
+// A site takes any newer log, but holding a log isn't voting for it. It votes under a leader unless
+// it has promised a higher ballot that isn't *void* (`allows_vote`).
 //
-// The leader wins that vote back without a new ballot. It has its voters *close* the round of the
-// failed one, so that they'll never promise it. Once a majority has, nobody can ever lead under it.
-// A promise to it is then *void*, and doesn't stand in the way of a vote.
+// A void ballot is one under which nobody can ever lead. A leader makes a failed candidate's ballot
+// void in two steps, and so wins back the sites that promised it, with no new ballot of its own:
+//
+// 1. It *closes* that ballot's round, and its followers do the same (`close`). A site that has
+//    closed a round promises no more candidates in it, or in an earlier one.
+// 2. It hears that a majority has closed the round without having promised the ballot
+//    (`try_to_void`). Too few sites are then left to promise it.
 import ./entries { Entry }
 import ./quorum { SiteId, is_majority }
 
@@ -34,7 +37,7 @@ pub data Piece { ballot: Ballot, start: Size, entries: List<Entry>, committed: S
 pub type Replica {
   pub readonly me: SiteId,
   pub readonly promised: Ballot = Ballot {},
-  // It makes no new promise in this round or an earlier one.
+  // It has closed this round, and every earlier one.
   pub readonly closed_round: Size = 0,
   // Every ballot above its log's is void, up to the end of this round.
   pub readonly void_round: Size = 0,
@@ -71,13 +74,17 @@ pub fn Replica.is_candidate(self) -> Bool { @has_own_ballot() and @log_ballot !=
 
 pub fn Replica.is_leading(self) -> Bool { @has_own_ballot() and @log_ballot == @promised }
 
-// Promises not to vote under any lower ballot.
+// Promises a candidate not to vote under any lower ballot, for as long as this one isn't void.
 pub fn Replica.promise(edit self, ballot: Ballot) {
   if @status().would_promise(ballot) { @promised = ballot }
 }
 
 fn Status.would_promise(self, ballot: Ballot) -> Bool {
   ballot > @promised and ballot.round > @closed_round
+}
+
+pub fn Status.has_or_would_promise(self, ballot: Ballot) -> Bool {
+  @promised == ballot or @would_promise(ballot)
 }
 
 pub fn Replica.close(edit self, round: Size) { @closed_round = max(@closed_round, round) }
@@ -95,17 +102,12 @@ pub fn Replica.stand(edit self, reports: [Status?]) {
 
 fn Status.last_round(self) -> Size { max(@promised.round, @closed_round) }
 
-// Whether a site with this promise may still vote under this one's ballot.
-pub fn Replica.leaves_free(self, promised: Ballot) -> Bool {
+// Whether a site with this promise may vote under this one's ballot. It may if its promise is no
+// higher, or is void.
+pub fn Replica.allows_vote(self, promised: Ballot) -> Bool {
   claim if promised <= @promised { result }
 
   promised <= @promised or promised.round <= @void_round
-}
-
-// A candidate needs a promise first. A leader's log brings one with it, even in a closed round.
-pub fn Replica.may_get_vote(self, voter: Status) -> Bool {
-  if @is_leading() { return @leaves_free(voter.promised) }
-  voter.promised == @promised or voter.would_promise(@promised)
 }
 
 // The site that a candidate has to fetch from: the one with the best log among those that have
@@ -142,14 +144,14 @@ pub fn Replica.append(edit self, take entry: Entry) {
   @log.push(entry)
 }
 
-// Voids the rounds that this leader has closed, once a majority that's free to vote has closed them
-// too. Any rival in those rounds would need a promise from one of that majority.
-pub fn Replica.count_closers(edit self, reports: [Status?]) {
+// Voids the higher ballots in the rounds that this leader has closed, once a majority has closed
+// them too. Only sites that may vote count, since any other may have promised one of those ballots.
+pub fn Replica.try_to_void(edit self, reports: [Status?]) {
   require @is_leading()
 
   closers = reports.count(report => {
     report is some(status)
-      and @leaves_free(status.promised)
+      and @allows_vote(status.promised)
       and status.closed_round >= @closed_round
   })
 
@@ -158,7 +160,7 @@ pub fn Replica.count_closers(edit self, reports: [Status?]) {
 
 // Whether the report shows that its site will never promise a ballot that's newly void: one above
 // the leader's, in a round after `void_round` that the leader has closed.
-pub spec fn has_closed(report: Status?, leader: Replica, void_round: Int) -> Bool {
+pub spec fn clears_to_void(report: Status?, leader: Replica, void_round: Int) -> Bool {
   report is some(status)
     and (status.promised <= leader.promised or status.promised.round <= void_round)
     and status.closed_round >= leader.closed_round
@@ -182,7 +184,7 @@ pub fn Replica.count_votes(edit self, reports: [Status?]) {
 
 pub fn Replica.is_vote(self, report: Status?, position: Int) -> Bool {
   report is some(status)
-    and @leaves_free(status.promised)
+    and @allows_vote(status.promised)
     and status.version.ballot == @log_ballot
     and position < status.version.size
 }
@@ -232,6 +234,9 @@ pub fn Replica.adopt(edit self, piece: Piece) {
   matching = if piece.ballot == @log_ballot { @log.size } else { @committed }
   if piece.ballot < @log_ballot or piece.start > matching { return }
 
+  // A log brings a promise of its ballot, even in a closed round, where `promise` would make none.
+  // Closing only stops a candidate, and this one has already led, so the site mustn't shut out its
+  // log, or go on to vote under a lower ballot than its log's.
   if piece.ballot > @promised { @promised = piece.ballot }
   @log_ballot = piece.ballot
   @log.truncate(matching)

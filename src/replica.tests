@@ -92,11 +92,11 @@ fn Trio.close_on_rival(edit self) {
   for site in 0..2 {
     expect @sites[0].void_round == 0
     @sites[site].close(@sites[2].promised.round)
-    @sites[0].count_closers(@reports([0, 1, 2]))
+    @sites[0].try_to_void(@reports([0, 1, 2]))
   }
 }
 
-test "that site votes again once a majority has closed its round, and then it can't lead" {
+test "a failed candidate votes again once a majority has closed its round, and then it can't lead" {
   var trio = after_one_commit()
   trio.sites[2].stand(trio.reports([1, 2]))
   trio.close_on_rival()
@@ -117,6 +117,16 @@ test "closing a round voids nothing if a majority has already promised it" {
   for site in 1..3 { trio.send_log(0, site) }
   trio.count_votes(0)
   expect trio.sites[0].committed == 1
+}
+
+test "a site that has closed a round promises no candidate in it, but takes a leader's log" {
+  var trio = after_one_commit()
+  trio.sites[2].close(1)
+  trio.sites[2].promise(trio.sites[0].promised)
+  expect trio.sites[2].promised == Ballot {}
+
+  trio.send_log(0, 2)
+  expect trio.labels(2) == "a" and trio.sites[2].promised == trio.sites[0].promised
 }
 
 test "a late piece doesn't shorten a log, and an early one doesn't leave a gap" {

@@ -66,12 +66,12 @@ pub spec fn Site.recent_beacon(self, peer: Int) -> Beacon? {
   }
 }
 
-// Whether the peer was lately heard to back this site, and to be free to vote under its ballot.
+// Whether the peer was lately heard to back this site, with a promise that allows its vote.
 pub spec fn Site.hears_support(self, peer: Int) -> Bool {
   peer == @me
     or (@recent_beacon(peer) is some(beacon)
       and beacon.advert.backs(@me)
-      and @replica.leaves_free(beacon.status.promised))
+      and @replica.allows_vote(beacon.status.promised))
 }
 
 // A site says nothing but the truth about itself.
@@ -102,7 +102,7 @@ pub spec fn Site.is_fair_turn(self, before: Replica) -> Bool {
       or (@replica.is_leading()
         and @replica.void_round == @replica.closed_round
         and @has_majority_report(
-          report => replica.has_closed(report, @replica, before.void_round)
+          report => replica.clears_to_void(report, @replica, before.void_round)
         )))
     and before.log.is_prefix_of(@replica.log)
     and before.committed <= @replica.committed
@@ -226,7 +226,7 @@ pub fn Site.tick(edit self) -> List<Packet> {
   @advert = election.next_advert(@me, heard)
   prove if @replica.is_leading() {
     range_list(0, @contacts.size).count(peer => (old self).hears_support(peer))
-      <= range_list(0, @contacts.size).count(peer => @may_get_vote(peer))
+      <= range_list(0, @contacts.size).count(peer => @is_possible_voter(peer))
   }
 
   var packets = List<Packet>()
@@ -234,7 +234,7 @@ pub fn Site.tick(edit self) -> List<Packet> {
     if not was_in_office or @is_outbid() { @replica.stand(@reports()) }
     if @replica.is_candidate() { @catch_up(edit packets) }
     if @replica.is_leading() {
-      @free_followers()
+      @win_back_votes()
       @lead()
     }
   } else {
@@ -273,13 +273,24 @@ fn Site.reports(self) -> List<Status?> {
 fn Site.is_outbid(self) -> Bool {
   claim result
     == (@replica.promised.site != @me
-      or 2 * range_list(0, @contacts.size).count(peer => @may_get_vote(peer)) <= @contacts.size)
+      or 2 * range_list(0, @contacts.size).count(peer => @is_possible_voter(peer))
+        <= @contacts.size)
 
-  voters = @reports().count(report => report is some(status) and @replica.may_get_vote(status))
+  // A candidate has yet to collect its promises. A leader needs none, since its log brings one.
+  reports = @reports()
+  voters = if @replica.is_leading() {
+    reports.count(report => report is some(status) and @replica.allows_vote(status.promised))
+  } else {
+    reports.count(
+      report => report is some(status) and status.has_or_would_promise(@replica.promised)
+    )
+  }
+
   @replica.promised.site != @me or not is_majority(voters, @contacts.size)
 }
 
-// A site promises only the ballot of the site that it follows, so a rival can't take its vote.
+// A site promises only the ballot of the site that it follows, so a rival can't take its vote. It
+// also closes the rounds that its leader has.
 fn Site.promise_leader(edit self) {
   :follows(leader) = @advert.stance else return
   status = @fresh(@contacts[leader])?.status else panic("a site follows only one that it hears")
@@ -313,9 +324,9 @@ fn Site.catch_up(edit self, edit packets: List<Packet>) {
   }
 }
 
-// Wins back the votes of followers that have promised a higher ballot. Other sites' promises are
-// left alone, since they may be to this leader's successor.
-fn Site.free_followers(edit self) {
+// Closes the round of any higher ballot that a follower has promised, and then tries to void it.
+// Other sites' promises are left alone, since they may be to this leader's successor.
+fn Site.win_back_votes(edit self) {
   require @replica.is_leading()
   claim identical(self, Site { ..old self, replica: @replica })
   claim @replica.promised == old @replica.promised, @replica.log_ballot == old @replica.log_ballot
@@ -335,9 +346,9 @@ fn Site.free_followers(edit self) {
   proof count_reports(
     self,
     reports,
-    report => replica.has_closed(report, @replica, @replica.void_round),
+    report => replica.clears_to_void(report, @replica, @replica.void_round),
   )
-  @replica.count_closers(reports)
+  @replica.try_to_void(reports)
 }
 
 fn Site.lead(edit self) {

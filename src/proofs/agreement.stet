@@ -9,8 +9,8 @@ spec fn is_no_better(a: Replica, b: Replica) -> Bool {
   a.log_ballot < b.log_ballot or (a.log_ballot == b.log_ballot and a.log.size <= b.log.size)
 }
 
-// The ballot's leader has known that this promise doesn't stand in the way of a vote.
-spec fn was_free(past: [Replica], ballot: Ballot, promised: Ballot) -> Bool {
+// The ballot's leader has at some time allowed a vote from a site with this promise.
+spec fn was_allowed(past: [Replica], ballot: Ballot, promised: Ballot) -> Bool {
   ballot.round > 0 and any leader in past {
     leader.log_ballot == ballot and (promised <= ballot or promised.round <= leader.void_round)
   }
@@ -27,7 +27,7 @@ spec fn has_position(state: Replica, site: Int, ballot: Ballot, at: Int) -> Bool
 
 spec fn has_voted(past: [Replica], site: Int, ballot: Ballot, at: Int) -> Bool {
   any state in past {
-    has_position(state, site, ballot, at) and was_free(past, ballot, state.promised)
+    has_position(state, site, ballot, at) and was_allowed(past, ballot, state.promised)
   }
 }
 
@@ -115,7 +115,8 @@ spec fn was_granted(site_count: Int, past: [Replica], ballot: Ballot) -> Bool {
     or 2 * range_list(0, site_count).count(site => has_promised(past, site, ballot)) > site_count
 }
 
-spec fn has_refused(past: [Replica], site: Int, ballot: Ballot) -> Bool {
+// The site closed the ballot's round without having promised it.
+spec fn has_closed_on(past: [Replica], site: Int, ballot: Ballot) -> Bool {
   any state in past {
     state.me == site and state.promised < ballot and ballot.round <= state.closed_round
   }
@@ -123,10 +124,10 @@ spec fn has_refused(past: [Replica], site: Int, ballot: Ballot) -> Bool {
 
 spec fn is_void(site_count: Int, past: [Replica], ballot: Ballot) -> Bool {
   opaque
-  2 * range_list(0, site_count).count(site => has_refused(past, site, ballot)) > site_count
+  2 * range_list(0, site_count).count(site => has_closed_on(past, site, ballot)) > site_count
 }
 
-// A majority has refused each ballot that the replica takes to be void.
+// A majority has closed on each ballot that the replica takes to be void.
 spec fn voids_rightly(site_count: Int, past: [Replica], state: Replica) -> Bool {
   every ballot: Ballot {
     if state.log_ballot < ballot and 0 < ballot.round <= state.void_round {
@@ -172,7 +173,7 @@ spec fn is_sound(sites: [Replica], past: [Replica]) -> Bool {
     and every state in past { commits_are_decided(sites.size, past, state) }
 }
 
-// Nobody leads under a void ballot, since some site would have both promised and refused it.
+// Nobody leads under a void ballot, since some site would have both promised and closed on it.
 proof fn void_never_leads(sites: [Replica], past: [Replica], voider: Replica, later: Replica) {
   require is_sound(sites, past), past.has(voider), past.has(later)
   claim if voider.log_ballot < later.log_ballot and later.log_ballot.round > 0 {
@@ -186,7 +187,7 @@ proof fn void_never_leads(sites: [Replica], past: [Replica], voider: Replica, la
     counts_overlap(
       range_list(0, sites.size),
       site => has_promised(past, site, ballot),
-      site => has_refused(past, site, ballot),
+      site => has_closed_on(past, site, ballot),
     )
   }
 }

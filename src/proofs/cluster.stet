@@ -90,7 +90,9 @@ proof fn reports_void(past: [Replica], site: Site, leader: Replica, next: Replic
   require has_heard_truth(site, past), past.has(leader), leader.me == site.me
   require leader.is_leading(), voids_rightly(site.site_count(), past, leader)
   require next.log_ballot == leader.log_ballot, next.void_round == leader.closed_round
-  require site.has_majority_report(report => replica.has_closed(report, leader, leader.void_round))
+  require site.has_majority_report(
+    report => replica.clears_to_void(report, leader, leader.void_round)
+  )
   claim voids_rightly(site.site_count(), past, next)
 }
 

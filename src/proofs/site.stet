@@ -32,9 +32,14 @@ proof fn count_support(site: Site, heard: [Advert?], backs: fn(Advert) -> Bool) 
     <= heard.count(slot => slot is some(advert) and backs(advert))
 }
 
-spec fn Site.may_get_vote(self, peer: Int) -> Bool {
+// Whether the peer is heard, and could still come to vote under this site's ballot.
+spec fn Site.is_possible_voter(self, peer: Int) -> Bool {
   peer == @me
     or (@contacts.get(peer) is some(some(last))
       and @beat - last.heard_at <= patience
-      and @replica.may_get_vote(last.beacon.status))
+      and if @replica.is_leading() {
+        @replica.allows_vote(last.beacon.status.promised)
+      } else {
+        last.beacon.status.has_or_would_promise(@replica.promised)
+      })
 }
