@@ -231,9 +231,17 @@ pub fn Cluster.tick(edit self, me: SiteId) -> List<Packet> {
 
   spec before = @sites[me].replica
   packets = @sites[me].tick()
+
+  // The tick has only moved the replica forward, as `stages_of` and `team_goes_on` need.
+  spec after = @sites[me].replica
+  prove before.promised <= after.promised
+    and before.closed_round <= after.closed_round
+    and before.void_round <= after.void_round
+    and before.log.size <= after.log.size
+
   proof turn_is_sound(replicas_of(old @sites), @past, @sites[me])
-  prove replicas_of(@sites) == replicas_of(old @sites).with_item_at(me, @sites[me].replica)
-  @past = proof_only(@past + replica.stages(before, @sites[me].replica))
+  prove replicas_of(@sites) == replicas_of(old @sites).with_item_at(me, after)
+  @past = proof_only(@past + replica.stages_of(before, after).in_order())
   @sent = proof_only(@sent + packets)
   prove every team: Team {
     if (old self).is_working(team) and not has_lost_touch((old @sites)[me], team) {

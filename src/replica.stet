@@ -245,17 +245,29 @@ pub fn Replica.adopt(edit self, piece: Piece) {
   @committed = max(@committed, piece.committed)
 }
 
-// The states that a replica passes through in one tick: once it has promised and closed, once it
-// has started to lead, once it has voided, once it has added entries, and once it has committed.
-pub spec fn stages(before: Replica, after: Replica) -> [Replica] {
-  if after.promised < before.promised
-      or after.closed_round < before.closed_round
-      or after.log.size < before.log.size {
-    return [after]
-  }
+// The states that a replica passes through in one tick, once it has taken each kind of step.
+pub spec data Stages {
+  promised: Replica,
+  closed: Replica,
+  led: Replica,
+  voided: Replica,
+  appended: Replica,
+  committed: Replica,
+}
 
-  promised = Replica { ..before, promised: after.promised, closed_round: after.closed_round }
-  led = Replica { ..promised, log_ballot: after.log_ballot }
+pub spec fn stages_of(before: Replica, after: Replica) -> Stages {
+  // A tick only moves these forward. Otherwise a mix of the two states might be no valid Replica.
+  require before.promised <= after.promised, before.closed_round <= after.closed_round
+  require before.log.size <= after.log.size
+
+  promised = Replica { ..before, promised: after.promised }
+  closed = Replica { ..promised, closed_round: after.closed_round }
+  led = Replica { ..closed, log_ballot: after.log_ballot }
   voided = Replica { ..led, void_round: after.void_round }
-  [promised, led, voided, Replica { ..voided, log: after.log }, after]
+  appended = Replica { ..voided, log: after.log }
+  Stages { promised, closed, led, voided, appended, committed: after }
+}
+
+pub spec fn Stages.in_order(self) -> [Replica] {
+  [@promised, @closed, @led, @voided, @appended, @committed]
 }

@@ -311,11 +311,36 @@ spec fn has_same_log(a: Replica, b: Replica) -> Bool {
   a.log_ballot == b.log_ballot and a.log == b.log
 }
 
-// This also covers closing a round, and voiding one.
+proof fn idling_is_sound(sites: [Replica], past: [Replica], next: Replica) {
+  require is_sound(sites, past), next.me < sites.size, next == sites[next.me]
+  claim is_sound(sites.with_item_at(next.me, next), past + [next])
+
+  step_is_sound(sites, past, next)
+}
+
 proof fn promising_is_sound(sites: [Replica], past: [Replica], next: Replica) {
   require is_sound(sites, past), next.me < sites.size, has_same_log(sites[next.me], next)
-  require precedes(sites[next.me], next), next.committed == sites[next.me].committed
-  require voids_rightly(sites.size, past, next)
+  require has_same_rounds(sites[next.me], next), next.committed == sites[next.me].committed
+  require sites[next.me].promised <= next.promised, keeps_closed(sites[next.me], next)
+  claim is_sound(sites.with_item_at(next.me, next), past + [next])
+
+  step_is_sound(sites, past, next)
+}
+
+proof fn closing_is_sound(sites: [Replica], past: [Replica], next: Replica) {
+  require is_sound(sites, past), next.me < sites.size, has_same_log(sites[next.me], next)
+  require next.promised == sites[next.me].promised, next.committed == sites[next.me].committed
+  require sites[next.me].closed_round <= next.closed_round,
+    next.void_round == sites[next.me].void_round
+  claim is_sound(sites.with_item_at(next.me, next), past + [next])
+
+  step_is_sound(sites, past, next)
+}
+
+proof fn voiding_is_sound(sites: [Replica], past: [Replica], next: Replica) {
+  require is_sound(sites, past), next.me < sites.size, has_same_log(sites[next.me], next)
+  require next.promised == sites[next.me].promised, next.committed == sites[next.me].committed
+  require next.closed_round == sites[next.me].closed_round, voids_rightly(sites.size, past, next)
   claim is_sound(sites.with_item_at(next.me, next), past + [next])
 
   step_is_sound(sites, past, next)

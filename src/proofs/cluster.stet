@@ -34,56 +34,55 @@ proof fn piece_is_sound(sites: [Replica], past: [Replica], next: Replica, piece:
   }
 }
 
-// A tick is five steps in a row, any of which may do nothing.
+// Every replica as it is at some point in a tick, and all that came before.
+spec data World { sites: List<Replica>, past: List<Replica> }
+
+spec fn World.after(self, next: Replica) -> World {
+  World { sites: @sites.with_item_at(next.me, next), past: @past + [next] }
+}
+
+// A tick is six steps in a row, any of which may do nothing.
 proof fn turn_is_sound(sites: [Replica], past: [Replica], site: Site) {
   require is_sound(sites, past), site.site_count() == sites.size, has_heard_truth(site, past)
   require site.is_fair_turn(sites[site.me])
-  claim is_sound(
-    sites.with_item_at(site.me, site.replica),
-    past + replica.stages(sites[site.me], site.replica),
-  )
 
-  spec me = site.me
-  spec stages = replica.stages(sites[me], site.replica)
-  spec promised = stages[0]
-  spec led = stages[1]
-  spec voided = stages[2]
-  spec appended = stages[3]
-  promising_is_sound(sites, past, promised)
+  spec stages = replica.stages_of(sites[site.me], site.replica)
+  claim is_sound(sites.with_item_at(site.me, site.replica), past + stages.in_order())
 
-  spec sites1 = sites.with_item_at(me, promised)
-  spec past1 = past + [promised]
-  if led.log_ballot == promised.log_ballot {
-    promising_is_sound(sites1, past1, led)
+  promising_is_sound(sites, past, stages.promised)
+
+  spec promised = World { sites, past }.after(stages.promised)
+  closing_is_sound(promised.sites, promised.past, stages.closed)
+
+  spec closed = promised.after(stages.closed)
+  if stages.led.log_ballot == stages.closed.log_ballot {
+    idling_is_sound(closed.sites, closed.past, stages.led)
   } else {
-    reports_clear(past1, site, promised)
-    leading_is_sound(sites1, past1, led)
+    reports_clear(closed.past, site, stages.closed)
+    leading_is_sound(closed.sites, closed.past, stages.led)
   }
 
-  spec sites2 = sites1.with_item_at(me, led)
-  spec past2 = past1 + [led]
-  if voided.void_round != led.void_round { reports_void(past2, site, led, voided) }
-  promising_is_sound(sites2, past2, voided)
+  spec led = closed.after(stages.led)
+  if stages.voided.void_round != stages.led.void_round {
+    reports_void(led.past, site, stages.led, stages.voided)
+  }
 
-  spec sites3 = sites2.with_item_at(me, voided)
-  spec past3 = past2 + [voided]
-  if appended.log == voided.log {
-    promising_is_sound(sites3, past3, appended)
+  voiding_is_sound(led.sites, led.past, stages.voided)
+
+  spec voided = led.after(stages.voided)
+  if stages.appended.log == stages.voided.log {
+    idling_is_sound(voided.sites, voided.past, stages.appended)
   } else {
-    appending_is_sound(sites3, past3, appended)
+    appending_is_sound(voided.sites, voided.past, stages.appended)
   }
 
-  spec sites4 = sites3.with_item_at(me, appended)
-  spec past4 = past3 + [appended]
-  prove every at in appended.committed..site.replica.committed {
-    is_chosen(sites.size, past4, appended.log_ballot, at)
-  } by {
-    reports_choose(past4, site, appended, at)
-  }
+  spec appended = voided.after(stages.appended)
+  commits_are_chosen(appended.past, site, stages.appended)
+  committing_is_sound(appended.sites, appended.past, stages.committed)
 
-  committing_is_sound(sites4, past4, site.replica)
-  prove sites4.with_item_at(me, site.replica) == sites.with_item_at(me, site.replica)
-  prove past4 + [site.replica] == past + stages
+  spec committed = appended.after(stages.committed)
+  prove committed.sites == sites.with_item_at(site.me, site.replica)
+  prove committed.past == past + stages.in_order()
 }
 
 proof fn reports_void(past: [Replica], site: Site, leader: Replica, next: Replica) {
@@ -103,6 +102,23 @@ proof fn reports_clear(past: [Replica], site: Site, candidate: Replica) {
   )
   claim 2 * range_list(0, site.site_count()).count(peer => has_cleared(past, peer, candidate))
     > site.site_count()
+}
+
+// `counter` is the site's replica just before it counted its votes.
+proof fn commits_are_chosen(past: [Replica], site: Site, counter: Replica) {
+  require has_heard_truth(site, past), past.has(counter), counter.me == site.me
+  require has_same_log(counter, site.replica), has_same_rounds(counter, site.replica)
+  require counter.promised == site.replica.promised
+  require counter.is_leading() or counter.committed == site.replica.committed
+  require every at in counter.committed..site.replica.committed {
+    site.has_majority_report(report => site.replica.is_vote(report, at))
+  }
+
+  claim every at in counter.committed..site.replica.committed {
+    is_chosen(site.site_count(), past, counter.log_ballot, at)
+  } by {
+    reports_choose(past, site, counter, at)
+  }
 }
 
 proof fn reports_choose(past: [Replica], site: Site, leader: Replica, at: Size) {
