@@ -4,18 +4,7 @@
 // In every function here, `heard` has a slot for each site. It holds that site's latest advert, or
 // none if the site has gone silent. A site always hears its own last advert.
 import ./quorum { SiteId, is_majority }
-
-// A site on standby holds back from office for this many ticks, so that it can't win just by being
-// heard before a ready site is.
-pub const standby_wait = 9
-
-// It gives way for at most this many ticks while nobody is elected, and then stands as if it were
-// ready. An election over steady links is over well before that.
-pub const standby_limit = 30
-
-// That count pauses while the site hears of a leader, or hears no majority, and starts over after a
-// pause this long. So neither a short outage nor a winner that falls at once sets it back.
-pub const standby_reset = 15
+import ./standby { Clocks }
 
 // Only nominations elect a site. If following counted too, a site that had just left office could
 // be put back by the late echo of its old followers, and two sites could do that in turn forever.
@@ -24,23 +13,19 @@ pub type Stance =
   | nominates(SiteId)
   | follows(SiteId)  // A site that follows itself holds office.
 
-// How long a site on standby has given way with nobody elected.
-pub data Deferral { ticks: u8 = 0, ticks_paused: u8 = 0 }
-
 // What a site tells its neighbors about the election.
 pub data Advert {
   reaches_majority: Bool = false,
   is_on_standby: Bool = false,
-  ticks_waited: u8 = 0,  // How long it has been holding back from an office that it could take.
-  deferral: Deferral = Deferral {},
+  clocks: Clocks = Clocks {},
   stance: Stance = :undecided,
 }
 
 pub fn Advert.gives_way(self) -> Bool {
   // A ready site never does. One on standby does at first, and not for more than 30 ticks.
-  claim if not @is_on_standby or @deferral.ticks >= 30 { not result } else { result }
+  claim if not @is_on_standby or @clocks.ticks_vacant >= 30 { not result } else { result }
 
-  @is_on_standby and @deferral.ticks < standby_limit
+  @is_on_standby and @clocks.ticks_vacant < standby.max_ticks_vacant
 }
 
 pub fn Advert.follows(self, site: Int) -> Bool { @stance is :follows(leader) and leader == site }
@@ -58,10 +43,10 @@ pub spec fn is_heard_in_office(site: Int, heard: [Advert?]) -> Bool {
   heard.get(site) is some(some(advert)) and advert.stance is :follows(leader) and leader == site
 }
 
-// Works out what the site `me` advertises next.
+// Works out what the site `me` advertises next. src/standby.stet claims what standby adds to this.
 pub fn next_advert(me: SiteId, heard: [Advert?]) -> Advert {
-  require me < heard.size
-
+  require me < heard.size, heard[me] is not none
+  claim never panics
   claim result.reaches_majority == (2 * heard.count(advert => advert is not none) > heard.size)
 
   // A site that can't hear a majority neither takes office nor keeps it.
@@ -79,47 +64,9 @@ pub fn next_advert(me: SiteId, heard: [Advert?]) -> Advert {
   spec hears_leader = any site in 0..heard.size { site != me and is_heard_in_office(site, heard) }
   claim if hears_leader { result.stance is :follows(_) }
 
-  // If it hears none, a majority of nominations wins it office, unless it gives way. It may then
-  // choose another site, or else it counts off a tick of its wait.
-  spec gives_way = heard[me] is some(own) and own.gives_way()
+  // If it hears none, a majority of nominations wins it office, unless it gives way.
   claim if not hears_leader and 2 * nominations > heard.size and not result.follows(me) {
-    gives_way
-      and if result.nominates(me) {
-        heard[me] is some(own) and own.ticks_waited < result.ticks_waited <= standby_wait
-      }
-  }
-
-  // No election puts a site on standby, or takes it off.
-  claim heard[me] is some(own) and result.is_on_standby == own.is_on_standby
-
-  // Rule 12. Each tick in which a site on standby hears a majority, and of no leader, takes it one
-  // nearer its limit. No other tick does, and only a long run of them sets it back.
-  spec hears_of_leader = any slot in heard { slot is some(advert) and advert.stance is :follows(_) }
-  claim if heard[me] is some(own) and own.is_on_standby {
-    if result.reaches_majority and not hears_of_leader {
-      result.deferral.ticks == min(own.deferral.ticks + 1, standby_limit)
-        and result.deferral.ticks_paused == 0
-    } else if own.deferral.ticks > 0 and own.deferral.ticks_paused + 1 < standby_reset {
-      result.deferral.ticks == own.deferral.ticks
-        and result.deferral.ticks_paused == own.deferral.ticks_paused + 1
-    } else {
-      result.deferral == Deferral {}
-    }
-  }
-
-  // A site that gives way doesn't take office while it hears one that could and doesn't give way,
-  // or before it has waited for one.
-  claim if gives_way and result.follows(me) and not was_in_office {
-    (every slot in heard {
-      if slot is some(advert) and advert.reaches_majority { advert.gives_way() }
-    }) and (heard.size == 1 or (heard[me] is some(own) and own.ticks_waited >= standby_wait))
-  }
-
-  // The wait counts one tick at a time, and starts over after any in which the site couldn't win.
-  claim if result.ticks_waited > 0 and heard[me] is some(own) {
-    result.ticks_waited == own.ticks_waited + 1
-      and result.nominates(me)
-      and 2 * nominations > heard.size
+    heard[me] is some(own) and own.gives_way()
   }
 
   // Only a site that says it can reach a majority is nominated.
@@ -150,32 +97,39 @@ pub fn next_advert(me: SiteId, heard: [Advert?]) -> Advert {
   claim if was_in_office and 2 * backers > heard.size { result.follows(me) }
 
   last = heard[me] else panic("a site always hears its own last advert")
-  stance = next_stance(me, last, heard)
-  is_waiting = stance == :nominates(me) and is_nominated(me, heard)
+  Decision { stance, is_waiting } = decide(me, last, heard)
   Advert {
     reaches_majority: hears_majority(heard),
     is_on_standby: last.is_on_standby,
-    ticks_waited: if is_waiting { last.ticks_waited + 1 } else { 0 },
-    deferral: next_deferral(last, heard),
+    clocks: if last.is_on_standby {
+      last.clocks.next(is_waiting, hears_vacancy(heard))
+    } else {
+      Clocks {}
+    },
     stance,
   }
 }
 
-fn next_deferral(own: Advert, heard: [Advert?]) -> Deferral {
-  if not own.is_on_standby { return Deferral {} }
+// A site is waiting if nothing but the wait on standby keeps it from office.
+data Decision { stance: Stance, is_waiting: Bool = false }
 
-  Deferral { ticks, ticks_paused } = own.deferral
-  if hears_vacancy(heard) { return Deferral { ticks: min(ticks + 1, standby_limit) } }
-  if ticks == 0 or ticks_paused + 1 >= standby_reset { return Deferral {} }
-  Deferral { ticks, ticks_paused: ticks_paused + 1 }
+fn decide(me: SiteId, own: Advert, heard: [Advert?]) -> Decision {
+  if leader_to_follow(me, own, heard) is some(leader) {
+    return Decision { stance: :follows(leader) }
+  }
+
+  pick = nominee(me, heard) else return Decision { stance: :undecided }
+  may_win = (pick == me or not own.gives_way()) and is_nominated(me, heard)
+  if not may_win { return Decision { stance: :nominates(pick) } }
+
+  // A lone site has no rival to wait for.
+  is_waiting =
+    own.gives_way() and own.clocks.ticks_waited < standby.max_ticks_waited and heard.size > 1
+  Decision { stance: if is_waiting { :nominates(me) } else { :follows(me) }, is_waiting }
 }
 
-// A leader may be out of this site's reach, but then any majority has one of its followers.
-fn hears_vacancy(heard: [Advert?]) -> Bool {
-  hears_majority(heard) and not heard.any(slot => slot?.stance is some(:follows(_)))
-}
-
-fn next_stance(me: SiteId, own: Advert, heard: [Advert?]) -> Stance {
+// The site's own leader, which may be itself, if that's still in office. Or else any other that is.
+fn leader_to_follow(me: SiteId, own: Advert, heard: [Advert?]) -> SiteId? {
   if own.stance is :follows(leader) {
     is_staying = if leader == me {
       majority_says(heard, advert => advert.backs(me))
@@ -183,17 +137,14 @@ fn next_stance(me: SiteId, own: Advert, heard: [Advert?]) -> Stance {
       holds_office(leader, heard)
     }
 
-    if is_staying { return :follows(leader) }
+    if is_staying { return leader }
   }
 
   for site in 0..heard.size {
-    if site != me and holds_office(site, heard) { return :follows(site) }
+    if site != me and holds_office(site, heard) { return site }
   }
 
-  pick = nominee(me, heard) else return :undecided
-  has_waited = own.ticks_waited >= standby_wait or heard.size == 1  // A lone site has no rival.
-  may_win = not own.gives_way() or (pick == me and has_waited)
-  if may_win and is_nominated(me, heard) { :follows(me) } else { :nominates(pick) }
+  none
 }
 
 // The first-listed site with a majority that doesn't give way, or else the first that does, since
@@ -228,6 +179,11 @@ fn is_eligible(site: SiteId, me: SiteId, heard: [Advert?]) -> Bool {
 }
 
 fn hears_majority(heard: [Advert?]) -> Bool { majority_says(heard, _ => true) }
+
+// A leader may be out of this site's reach, but then any majority has one of its followers.
+fn hears_vacancy(heard: [Advert?]) -> Bool {
+  hears_majority(heard) and not heard.any(slot => slot?.stance is some(:follows(_)))
+}
 
 fn is_nominated(me: SiteId, heard: [Advert?]) -> Bool {
   majority_says(heard, advert => advert.nominates(me))

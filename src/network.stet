@@ -1,8 +1,8 @@
 // The simulated radios. A link works both ways or not at all, and nothing is relayed.
 import random
-import ./election
 import ./quorum { SiteId, is_majority }
 import ./site { Packet }
+import ./standby
 
 // A packet takes from 1 to this many ticks, so packets can overtake each other.
 pub const max_delay = 3
@@ -12,7 +12,7 @@ expect max_delay < site.patience
 
 // A site on standby waits for three packets in turn: one tells a ready site of its majority, the
 // next tells a voter, and the last takes back that voter's nomination.
-expect 3 * max_delay <= election.standby_wait
+expect 3 * max_delay <= standby.max_ticks_waited
 
 pub type Link = (SiteId, SiteId)
 
