@@ -2,13 +2,14 @@
 // and the tallies are tracked here too, so that the checks don't rely on the mine's own view of
 // them.
 import random { Rng }
-import ./entries
-import ./mine { Mine }
-import ./network { Link }
-import ./observer { Event, Stall, StallReason }
-import ./replica { Ballot, Version }
-import ./settled
-import ./tallies { Answer }
+import ../entries
+import ../mine { Mine }
+import ../network { Link }
+import ../observer { Event, Stall, StallReason }
+import ../replica { Ballot, Version }
+import ../settled
+import ../tallies { Answer }
+import ./link_maps { Spell, all_pairs, link_between }
 
 type SiteCount = Int where 1 <= it <= 7
 
@@ -27,19 +28,6 @@ type Trial {
   asked: List<Asked> = [],
   on_standby: Set<Size> = Set(),
   stall: Stall? = none,  // What the events so far say.
-}
-
-fn link_between(a: Size, b: Size) -> Link {
-  if a > b { (a, b) } else { (b, a) }
-}
-
-fn all_pairs(site_count: Size) -> List<Link> {
-  var pairs = List<Link>()
-  for a in 0..site_count {
-    for b in 0..a { pairs.push((a, b)) }
-  }
-
-  pairs
 }
 
 fn Trial.new(site_count: Size, seed: Int, uses_standby: Bool = false) -> Trial {
@@ -359,10 +347,9 @@ test "after 40 steady ticks, no cut that leaves the leader a majority is felt, w
     trial.spoil_elections(edit rng)
 
     // The sites that know least of those elections hold the next one.
-    var order = List.filled_by(trial.site_count, site => Size(site))
-    rng.shuffle(edit order)
+    var order = link_maps.shuffled_sites(trial.site_count, edit rng)
     order.sort_by(site => trial.mine.sites()[site].replica.promised)
-    trial.set_links(order[1..=order.size / 2].map(site => link_between(site, order[0])))
+    trial.set_links(link_maps.bare_hub(order))
     _ = trial.await_steady_leader(grace: 20)
 
     all_links = all_pairs(order.size)
@@ -430,10 +417,9 @@ test "a leader that has heard from its voters is safe from its first tick" (
 ) {
   set_time_limit(120s)
   var trial = Trial(site_count, seed, uses_standby: each(false, true)), rng = random.stream(seed, 1)
-  var order = List.filled_by(site_count, site => Size(site))
-  rng.shuffle(edit order)
+  order = link_maps.shuffled_sites(site_count, edit rng)
   hub = order[0]
-  spokes = order[1..=site_count / 2].map(site => link_between(site, hub))
+  spokes = link_maps.bare_hub(order)
   trial.set_links(spokes)
 
   for _ in 0..200 {
@@ -469,21 +455,6 @@ test "a site on standby wins no election that a ready site could, however the pa
   _ = trial.settle()
 }
 
-// A link map, and how many ticks it lasts.
-data Spell { links: List<Link>, ticks: Int }
-
-// Some link maps to go round and round, each too short for a site to miss the neighbors of the
-// last. Site 0 has the same bare majority in all of them.
-fn draw_rhythm(site_count: Size, edit rng: Rng) -> List<Spell> {
-  List.filled_by(rng.between(2, 4), _ => {
-    links = all_pairs(site_count).filter(((a, b)) => {
-      if b == 0 { a <= site_count / 2 } else { rng.below(5) == 0 }
-    })
-
-    Spell { links, ticks: rng.between(2, 5) }
-  })
-}
-
 fn Trial.elects_within(edit self, ticks: Int, rhythm: [Spell]) -> Bool {
   end = @mine.now + ticks
   while @mine.now < end {
@@ -507,7 +478,7 @@ test "standby delays an election only for a limited time, however the links flic
       if site == 0 or rng.below(4) == 0 { trial.switch_standby(site) }
     }
 
-    rhythm = draw_rhythm(trial.site_count, edit rng)
+    rhythm = link_maps.draw_rhythm(trial.site_count, edit rng)
     var unbroken = copy trial
     expect unbroken.elects_within(45, rhythm)
 
@@ -545,9 +516,8 @@ test "under a working leader, standby changes nothing that happens, nor when" (
 ) {
   set_time_limit(120s)
   var plain = Trial(site_count, seed), rng = random.stream(seed, 1)
-  var order = List.filled_by(site_count, site => Size(site))
-  rng.shuffle(edit order)
-  plain.set_links(hub_with_tail(order))
+  order = link_maps.shuffled_sites(site_count, edit rng)
+  plain.set_links(link_maps.hub_with_tail(order))
   expect plain.settle() is not none
 
   var switched = copy plain
@@ -564,38 +534,22 @@ test "under a working leader, standby changes nothing that happens, nor when" (
   expect switched.settle() == plain.settle()
 }
 
-fn map_of_four(bits: Int) -> List<Link> {
-  var links = List<Link>()
-  for at, link in all_pairs(4) {
-    if ((bits >> at) & 1) == 1 { links.push(link) }
-  }
-
-  links
-}
-
 test "four sites settle after a change from any link map to any other" {
   set_time_limit(120s)
   for first in 0..64 {
     var before = Trial(4, first)
-    before.set_links(map_of_four(first))
+    before.set_links(link_maps.map_of_four(first))
     for site in 0..4 { before.enter(site) }
     _ = before.settle()
 
     for second in 0..64 {
       var after = copy before
-      after.set_links(map_of_four(second))
+      after.set_links(link_maps.map_of_four(second))
       for site in 0..4 { after.enter(site) }
       for site in 0..4 { after.ask(site) }
       _ = after.settle()
     }
   }
-}
-
-// The hub has a bare majority, and all the other sites hang from its last neighbor in one chain.
-fn hub_with_tail(order: [Size]) -> List<Link> {
-  List.filled_by(order.size - 1, at => {
-    link_between(order[at + 1], order[if at < order.size / 2 { 0 } else { at }])
-  })
 }
 
 type LargeSiteCount = Int where 8 <= it <= 16
@@ -608,9 +562,8 @@ test "a larger mine settles in time, even if its loads then have a long way to g
   var trial = Trial(site_count, seed, uses_standby: each(false, true)), rng = random.stream(seed, 1)
   _ = trial.churn(edit rng, [], maps: 4)
 
-  var order = List.filled_by(site_count, site => Size(site))
-  rng.shuffle(edit order)
-  trial.set_links(hub_with_tail(order))
+  order = link_maps.shuffled_sites(site_count, edit rng)
+  trial.set_links(link_maps.hub_with_tail(order))
   for site in order { trial.enter(site) }
   for site in order { trial.ask(site) }
   expect trial.settle() == order[0]
