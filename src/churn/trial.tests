@@ -182,19 +182,13 @@ fn Trial.shuffle_links(edit self, edit rng: Rng, kept: [Link]) {
 }
 
 // Most maps last less than an election does, so that elections are cut off at every stage.
-fn Trial.churn(
-  edit self,
-  edit rng: Rng,
-  kept: [Link],
-  maps: Int = 20,
-  asks: Bool = true,
-) -> List<Event> {
+fn Trial.churn(edit self, edit rng: Rng, kept: [Link], maps: Int = 20) -> List<Event> {
   var events = List<Event>()
   for _ in 0..maps {
     @shuffle_links(edit rng, kept)
-    if asks and rng.below(2) == 0 { @ask(rng.below(@site_count)) }
+    if rng.below(2) == 0 { @ask(rng.below(@site_count)) }
     @enter(rng.below(@site_count))
-    if asks and rng.below(2) == 0 { @ask(rng.below(@site_count)) }
+    if rng.below(2) == 0 { @ask(rng.below(@site_count)) }
     events.append(@run(rng.between(1, 25)))
   }
 
@@ -266,10 +260,17 @@ test "each log that reaches a winner before it leads is reported, however the fi
   }
 }
 
+// Few runs come to this. This seed's does, but only with just these draws in this order, so the
+// test has its own loop in place of `churn`.
 test "a mine settles even if its leader commits a load that only ever came to it in a log" {
   seed = -8865444838301064
   var trial = Trial(3, seed), rng = random.stream(seed, 1)
-  _ = trial.churn(edit rng, [], asks: false)
+  for _ in 0..20 {
+    trial.shuffle_links(edit rng, [])
+    trial.enter(rng.below(3))
+    _ = trial.run(rng.between(1, 25))
+  }
+
   expect trial.settle() == 1
   expect trial.mine.sites()[1].inbox.counts().sum() < trial.committed.size
 }
@@ -362,25 +363,28 @@ test "after 40 steady ticks, no cut that leaves the leader a majority is felt, w
   }
 }
 
-// A leader, its ballot, and a bare majority of the sites that vote for it.
-data Team { leader: Size, ballot: Ballot, voters: List<Size> }
+// A leader, its ballot, and a bare majority of the sites that vote for it. As in src/cluster.stet,
+// those include itself.
+data Team { leader: Size, ballot: Ballot, members: List<Size> }
+
+fn Team.followers(self) -> List<Size> { @members.filter(site => site != @leader) }
 
 fn Trial.pick_team(self, edit rng: Rng) -> Team? {
   leader = try @mine.working_leader()
   ballot = @mine.sites()[leader].replica.promised
-  voters = @mine.sites().map(site => site.me).filter(site => @votes_in(site, leader, ballot))
-  Team { leader, ballot, voters: rng.sample(voters, @site_count / 2) }
+  followers = @mine.sites().map(site => site.me).filter(site => @votes_in(site, leader, ballot))
+  Team { leader, ballot, members: [leader] + rng.sample(followers, @site_count / 2) }
 }
 
 fn Trial.holds(self, team: Team) -> Bool {
   @mine.sites()[team.leader].is_leading()
     and @mine.sites()[team.leader].replica.promised == team.ballot
-    and team.voters.all(site => @votes_in(site, team.leader, team.ballot))
+    and team.followers().all(site => @votes_in(site, team.leader, team.ballot))
 }
 
 // Keeps the team's links, and changes the others. Returns how many ticks it took to break up.
 fn Trial.besiege(edit self, team: Team, edit rng: Rng) -> Int? {
-  kept = team.voters.map(site => link_between(site, team.leader))
+  kept = team.followers().map(site => link_between(site, team.leader))
   for tick in 1..=25 {
     if tick == 1 or rng.below(5) == 0 { @shuffle_links(edit rng, kept) }
     events = @run(1)
