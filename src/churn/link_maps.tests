@@ -16,6 +16,12 @@ pub fn all_pairs(site_count: Size) -> List<Link> {
   pairs
 }
 
+// The links in `kept` work, and so does a random share of the others.
+pub fn draw_map(site_count: Size, kept: [Link], edit rng: Rng) -> List<Link> {
+  percent_up = rng.between(20, 80)
+  all_pairs(site_count).filter(link => kept.has(link) or rng.below(100) < percent_up)
+}
+
 pub fn map_of_four(bits: Int) -> List<Link> {
   var links = List<Link>()
   for at, link in all_pairs(4) {
