@@ -1,6 +1,7 @@
-pub fn strong(stance: Stance) -> Advert? { Advert { reaches_majority: true, stance } }
+// The adverts of a site that hears a majority, and of one that doesn't.
+pub fn strong(stance: Stance) -> Advert { Advert { reaches_majority: true, stance } }
 
-pub fn weak(stance: Stance) -> Advert? { Advert { reaches_majority: false, stance } }
+pub fn weak(stance: Stance) -> Advert { Advert { reaches_majority: false, stance } }
 
 test "a site counts itself toward a majority, and half isn't enough" {
   idle = weak(:undecided)

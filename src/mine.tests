@@ -148,7 +148,7 @@ test "a site that returns with a higher promise causes no stall, even once it's 
   expect settle(edit mine) is [:committed(0, 0, _)]
 }
 
-test "such a site can vote within four delays of its return" (seed: Int) {
+test "a site that returns with a higher promise can vote within four delays" (seed: Int) {
   var mine = led_by_first(3, [1], seed)
   mine.strand_promise()
   mine.change_links(:join([(0, 2)]))
@@ -158,7 +158,9 @@ test "such a site can vote within four delays of its return" (seed: Int) {
   expect settle(edit mine).is_empty()
 }
 
-test "a leader that needs such a site as soon as it returns has to take a new round" (seed: Int) {
+test "a leader takes a new round if it needs a site as soon as that returns with a higher promise" (
+  seed: Int,
+) {
   var mine = led_by_first(3, [1], seed)
   mine.strand_promise()
   mine.change_links(:only([(0, 2)]))

@@ -1,17 +1,33 @@
-// What the report says of sites whose logs hold loads that aren't committed.
+// What the report says of sites whose logs hold loads that aren't committed, and of the limits that
+// README.md gives.
 import ./plan
 
-// The lines from the plan's last step on, without their ticks.
-fn ending_of(text: Str, seed: Int) -> List<Text> {
-  var lines = List<Text>()
+// A line of the report, with its tick taken off. The summary's lines have none.
+data Line { tick: Int?, text: Text }
+
+// All that a run prints, but for the blank line.
+fn lines_of(text: Str, seed: Int) -> List<Line> {
+  var lines = List<Line>()
   play(plan.parse(text), seed, false, line => {
     words = line.words().list()
-    if words.get(1) == ">" { lines.clear() }
-    is_stamped = words.first()?.to_int() is not none
-    if not words.is_empty() { lines.push(words[Int(is_stamped)..].join(" ")) }
+    tick = words.first()?.to_int()
+    rest = words[Int(tick is not none)..]
+    if not words.is_empty() { lines.push(Line { tick, text: rest.join(" ") }) }
   })
 
-  lines.filter(line => not line.starts_with(">") and not line.starts_with("stall"))
+  lines
+}
+
+// The lines after the plan's last step, but for those about stalls.
+fn ending_of(text: Str, seed: Int) -> List<Text> {
+  lines = lines_of(text, seed).map(line => line.text)
+  last_step = lines.find_last_where(line => line.starts_with(">")) else panic("there's no step")
+  lines[last_step + 1..].filter(line => not line.starts_with("stall"))
+}
+
+// The tick of each line that has these words.
+fn ticks_of(words: Str, text: Str, seed: Int) -> List<Int> {
+  lines_of(text, seed).filter(line => line.text.contains(words)).filter_map(line => line.tick)
 }
 
 // The leader, a, is cut off, and then adds a load that it can't commit.
@@ -94,14 +110,6 @@ test "a run that hasn't settled at its usual end goes on until it has" (seed: In
 }
 
 // The tests from here on keep README.md's limits true.
-fn ticks_of(words: Str, text: Str, seed: Int) -> List<Int> {
-  var ticks = List<Int>()
-  play(plan.parse(text), seed, false, line => {
-    if line.contains(words) and line.words().first()?.to_int() is some(tick) { ticks.push(tick) }
-  })
-
-  ticks
-}
 
 test "'ready' can unseat a leader that needs a voter whose link has only just come back" {
   start = "sites pit yard port\n0 standby pit\n7 cut pit-yard\n"

@@ -1,7 +1,5 @@
-import ./election { Stance }
+import ./election { strong }
 import ./mine { commits_known, led_by_first, settle }
-
-fn strong(stance: Stance) -> Advert { Advert { reaches_majority: true, stance } }
 
 fn chain_of_three() -> Network {
   var network = Network(3, 1)

@@ -44,7 +44,7 @@ test "a site on standby gives way to a ready one, even at the end of its wait" {
 }
 
 test "a site on standby gives way for 30 ticks, and then has a ready site's place" {
-  others = [weak(:nominates(0)), strong(:undecided)]
+  others: List<Advert?> = [weak(:nominates(0)), strong(:undecided)]
   overdue = after_hearing(30, on_standby(:undecided), others)
   expect overdue.nominates(2) and after_hearing(2, overdue, others).follows(0)
   expect next_advert(2, [overdue, weak(:undecided), strong(:undecided)]).nominates(0)
