@@ -1,9 +1,6 @@
 # Notes
 
-A *working leader* has fetched the best log, and has a majority of the sites, itself included,
-linked to it, following it and promised to its ballot or to a void one. A *stall* is any time
-without one. A site *reaches a majority* if it has direct links to enough sites to make more than
-half, counting itself.
+README.md says what the words here mean, such as *working leader*, *stall* and *ballot*.
 
 ## Rules that must always hold
 1. When the links settle and some site can reach a majority, leadership settles on such a site,
@@ -11,15 +8,15 @@ half, counting itself.
 2. Before a winner adds any load, it adopts every load that was committed under its own ballot or an
    earlier one. It may not have heard of a later winner, but whatever it adds after it has been
    overtaken, its own ballot can't commit.
-3. Nothing needlessly disturbs a leader. No site unseats a working leader, whether or not that site
-   has a majority, and neither `standby` nor `ready` unseats or stalls one. Neither a tally nor the
-   traveling log ever causes an election or a stall. Once every link has worked for 40 ticks under
-   one working leader, no cut that leaves it a majority causes a stall, whatever elections came
-   before.
+3. Nothing needlessly disturbs a leader. Neither a tally nor the traveling log ever causes an
+   election or a stall. Once every link has worked for 40 ticks under one working leader, no cut
+   that leaves it a majority causes a stall, whatever elections came before.
 
-   The only exception is a leader that needs a voter whose link has only just come back. It may step
-   down up to 5 ticks after that. If the voter has promised a failed candidate, the leader may stall
-   by needing it in the first 12 ticks or so. A `standby` or `ready` may be what tips it.
+   No site unseats a working leader, whether or not that site has a majority, and neither `standby`
+   nor `ready` unseats or stalls one. The only exception to that is a leader that needs a voter
+   whose link has only just come back. It may step down up to 5 ticks after the link did. If the
+   voter has promised a failed candidate, the leader may stall by needing it in the first 12 ticks
+   or so. A `standby` or `ready` may be what tips it.
 4. However the log travels, a committed load is never lost, changed or moved, and no two sites
    disagree about one.
 5. No load is committed twice, and none is made up. One site's loads are committed in the order they

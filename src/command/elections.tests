@@ -4,7 +4,9 @@ import ../main { report_of, summary_of }
 
 with scenarios
 
-test "a winner with a stale log fetches the best one before it leads" {
+const readme: [u8] = embed "../../README.md"
+
+test "a winner with a stale log fetches the best one before it leads, as README.md shows" {
   input = """
     sites pit crusher yard port
     0 only pit-crusher pit-yard
@@ -13,7 +15,9 @@ test "a winner with a stale log fetches the best one before it leads" {
     60 load port train 102, 7900 t
     """
 
-  expect report_of(input) == """
+  output = report_of(input)
+  expect readme.contains(input) and readme.contains(output)
+  expect output == """
         0  > only pit-crusher pit-yard
         0  stall: no working leader yet
         7  pit is elected, with 0 loads in its log
